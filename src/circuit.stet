@@ -1,0 +1,78 @@
+// A marmoset's plan for one day. A Circuit that doesn't fit within the day can't be made.
+import ./grove { Marmoset, Place, Tree, travel_hours }
+
+pub const dawn = 6
+pub const dusk = 18
+
+// An hour by a marmoset's own clock. The rival's runs half an hour behind the player's.
+pub type Hour = Int where dawn <= it <= dusk
+
+pub table Action | hours: Int {
+  drink          | 1
+  dig            | 4
+}
+
+pub data Stop { tree: Tree, action: Action, start: Hour }
+
+pub fn Stop.end(self) -> Int { @start + @action.hours }
+
+// A drink empties the hole as it starts, but digging only reaches the sap as it ends.
+pub fn Stop.reaches_sap(self) -> Int {
+  match @action {
+    :drink => @start
+    :dig => @end()
+  }
+}
+
+// The marmoset leaves its nest at dawn or later, has time to travel from each stop to the next, and
+// is home by dusk.
+pub spec fn fits_in_day(who: Marmoset, stops: [Stop]) -> Bool {
+  are_within_reach = every stop in stops {
+    dawn + travel_hours(who.nest, stop.tree.place) <= stop.start
+      and stop.end() + travel_hours(stop.tree.place, who.nest) <= dusk
+  }
+
+  are_within_reach and every at in 1..stops.size {
+    stops[at - 1].end() + travel_hours(stops[at - 1].tree.place, stops[at].tree.place)
+      <= stops[at].start
+  }
+}
+
+pub type Circuit { pub readonly who: Marmoset, pub readonly stops: List<Stop> }
+  claim fits_in_day(@who, @stops)
+
+pub type Misfit =
+  | too_early(tree: Tree, earliest: Int)  // The marmoset can't be at the tree so soon.
+  | too_late(tree: Tree, home_at: Int)    // After this stop, it would get home after dusk.
+
+// Returns the circuit of a marmoset that stays in its nest.
+pub fn Circuit.new(who: Marmoset) -> Circuit {
+  claim result.who == who and result.stops.is_empty()
+
+  Circuit { who, stops: [] }
+}
+
+// Returns the soonest that the marmoset could be at a place, after its last stop.
+pub fn Circuit.arrival(self, place: Place) -> Int {
+  last = @stops.last() else return dawn + travel_hours(@who.nest, place)
+  last.end() + travel_hours(last.tree.place, place)
+}
+
+// Adds a stop to the end. The marmoset waits out any spare time before it.
+pub fn Circuit.add(edit self, tree: Tree, action: Action, start: Int) {
+  claim @who == old @who
+
+  // A stop is accepted exactly when the circuit still fits with it.
+  claim succeeds
+    == (dawn <= start <= dusk and fits_in_day(@who, old @stops + [Stop { tree, action, start }]))
+  claim if succeeds { @stops == old @stops + [Stop { tree, action, start }] }
+  claim if fails { @stops == old @stops }
+
+  earliest = @arrival(tree.place)
+  if start < earliest { fail Misfit.too_early(tree, earliest) }
+
+  home_at = start + action.hours + travel_hours(tree.place, @who.nest)
+  if home_at > dusk { fail Misfit.too_late(tree, home_at) }
+
+  @stops.push(Stop { tree, action, start })
+}
