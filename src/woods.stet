@@ -1,0 +1,106 @@
+// The holes and their sap. The whole state is the list of visits, since a hole's level depends only
+// on when it was last emptied.
+import ./circuit { Action }
+import ./clock { Tick }
+import ./grove { Drops, Flow, Grove, Marmoset, Tree }
+
+pub type Finding =
+  | no_hole     // The marmoset came to drink, but nobody had dug here.
+  | new_hole    // It dug the tree's hole, which starts empty.
+  | sap(Drops)  // There was a hole already, so it drank, even if it had come to dig.
+
+// `at` is when the marmoset reached the sap, or would have if there were a hole.
+pub data Visit { who: Marmoset, tree: Tree, action: Action, at: Tick, found: Finding }
+
+pub fn Visit.drops(self) -> Drops {
+  match @found {
+    :sap(drops) => drops
+    :no_hole | :new_hole => 0
+  }
+}
+
+// Digging a hole and drinking from it both leave it empty.
+pub fn Visit.empties(self, tree: Tree) -> Bool { @tree == tree and @found is not :no_hole }
+
+pub type Woods { pub readonly grove: Grove, pub readonly visits: List<Visit> }
+  claim every at in 1..@visits.size { @visits[at - 1].at <= @visits[at].at }
+  claim every at, visit in @visits { is_right_finding(@grove, @visits[..at], visit) }
+  claim every tree: Tree {
+    (dug_at(@visits, tree) is none) == (emptied_at(@visits, tree) is none)
+  }
+  // Every drop is drunk at most once: all the meals from a hole never add up to more than the tree
+  // has given since the hole was dug.
+  claim every tree: Tree { drunk(@visits, tree) <= given(@grove, @visits, tree) }
+
+pub spec fn drunk(visits: [Visit], tree: Tree) -> Int {
+  visits.sum(visit => if visit.tree == tree { visit.drops() } else { 0 })
+}
+
+// Returns what the tree gave from when its hole was dug until it was last emptied.
+pub spec fn given(grove: Grove, visits: [Visit], tree: Tree) -> Int {
+  dug = dug_at(visits, tree) else return 0
+  emptied = emptied_at(visits, tree) else return 0
+  grove.flow(tree).rate * (emptied - dug)
+}
+
+pub spec fn dug_at(visits: [Visit], tree: Tree) -> Tick? {
+  last = try visits.last()
+  if last.tree == tree and last.found is :new_hole { return last.at }
+  dug_at(visits[..visits.size - 1], tree)
+}
+
+pub spec fn emptied_at(visits: [Visit], tree: Tree) -> Tick? {
+  last = try visits.last()
+  if last.tree == tree and last.found is not :no_hole { return last.at }
+  emptied_at(visits[..visits.size - 1], tree)
+}
+
+// Returns when these visits last left the tree's hole empty, or none if they never did.
+pub fn last_emptied(visits: [Visit], tree: Tree) -> Tick? {
+  claim result == emptied_at(visits, tree)
+
+  var emptied: Tick? = none
+  for at, visit in visits {
+    invariant emptied == emptied_at(visits[..at], tree)
+
+    if visit.empties(tree) { emptied = visit.at }
+  }
+
+  emptied
+}
+
+// Returns what an empty hole holds after it's been left alone.
+pub fn gathered(flow: Flow, ticks: Tick) -> Drops { min(flow.rate * ticks, flow.capacity) }
+
+pub fn Woods.new(grove: Grove) -> Woods {
+  claim result.grove == grove and result.visits.is_empty()
+
+  Woods { grove, visits: [] }
+}
+
+pub fn Woods.visit(edit self, who: Marmoset, tree: Tree, action: Action, at: Tick) {
+  require @visits.all(visit => visit.at <= at)
+
+  claim @grove == old @grove
+  claim @visits.size == (old @visits).size + 1 and @visits[..@visits.size - 1] == old @visits
+  claim @visits.last() is some(last) and last == Visit { who, tree, action, at, found: last.found }
+
+  found: Finding = match last_emptied(@visits, tree) {
+    some(emptied) => :sap(gathered(@grove.flow(tree), at - emptied))
+    none => if action is :dig { :new_hole } else { :no_hole }
+  }
+
+  @visits.push(Visit { who, tree, action, at, found })
+}
+
+// Sap gathers at the hole's fixed rate, up to its capacity, and a visitor drinks all of it.
+pub spec fn is_right_finding(grove: Grove, earlier: [Visit], visit: Visit) -> Bool {
+  flow = grove.flow(visit.tree)
+  emptied = emptied_at(earlier, visit.tree)
+  match visit.found {
+    :no_hole => emptied is none and visit.action is :drink
+    :new_hole => emptied is none and visit.action is :dig
+    :sap(drops) =>
+      emptied is some(then) and drops == min(flow.rate * (visit.at - then), flow.capacity)
+  }
+}
