@@ -79,7 +79,7 @@ pub fn Woods.new(grove: Grove) -> Woods {
 }
 
 pub fn Woods.visit(edit self, who: Marmoset, tree: Tree, action: Action, at: Tick) {
-  require @visits.all(visit => visit.at <= at)
+  require if @visits.last() is some(last) { last.at <= at }
 
   claim @grove == old @grove
   claim @visits.size == (old @visits).size + 1 and @visits[..@visits.size - 1] == old @visits

@@ -1,0 +1,90 @@
+// A duel, from the first dawn to the last dusk.
+import ./circuit { Circuit, Stop }
+import ./clock { Day, Tick, last_day, tick_at }
+import ./grove { Grove, Marmoset }
+import ./notebook { Notebook, visits_by }
+import ./woods { Visit, Woods }
+
+pub type DaysPlayed = Int where 0 <= it <= last_day
+
+pub type Duel { pub readonly woods: Woods, pub readonly days_played: DaysPlayed = 0 }
+
+pub fn Duel.new(grove: Grove) -> Duel { Duel { woods: Woods.new(grove) } }
+
+// Returns the day to plan next, or none if the duel is over.
+pub fn Duel.today(self) -> Day? { Day.of(@days_played + 1) }
+
+pub fn Duel.notebook(self, who: Marmoset) -> Notebook { Notebook.of(@woods, who) }
+
+// Returns whoever has drunk more, or none for a draw.
+pub fn Duel.leader(self) -> Marmoset? {
+  spec lead = drops_of(@woods.visits, :player) - drops_of(@woods.visits, :rival)
+  claim (result == :player) == (lead > 0) and (result == :rival) == (lead < 0)
+
+  mine = @notebook(:player).total()
+  theirs = @notebook(:rival).total()
+  if mine > theirs { :player } else if theirs > mine { :rival } else { none }
+}
+
+spec fn drops_of(visits: [Visit], who: Marmoset) -> Int {
+  visits_by(visits, who).sum(visit => Int(visit.drops()))
+}
+
+// Sends both marmosets around their circuits.
+pub fn Duel.play_day(edit self, mine: Circuit, theirs: Circuit) {
+  require mine.who == :player and theirs.who == :rival
+  require @days_played < last_day
+
+  spec before = old @woods.visits
+  claim @days_played == old @days_played + 1 and @woods.grove == old @woods.grove
+  claim @woods.visits.size >= before.size and @woods.visits[..before.size] == before
+
+  // Each marmoset visits just the stops of its circuit, at just their times.
+  claim follows(visits_by(@woods.visits[before.size..], :player), mine.stops, @days_played)
+  claim follows(visits_by(@woods.visits[before.size..], :rival), theirs.stops, @days_played)
+
+  day: Day = @days_played + 1
+  var my_next = 0, their_next = 0
+  while my_next < mine.stops.size or their_next < theirs.stops.size {
+    invariant 0 <= my_next <= mine.stops.size and 0 <= their_next <= theirs.stops.size
+    invariant @woods.grove == old @woods.grove
+    invariant @woods.visits.size >= before.size and @woods.visits[..before.size] == before
+    invariant follows(visits_by(@woods.visits[before.size..], :player), mine.stops[..my_next], day)
+    invariant follows(
+      visits_by(@woods.visits[before.size..], :rival),
+      theirs.stops[..their_next],
+      day,
+    )
+
+    if is_sooner(mine.stops.get(my_next), theirs.stops.get(their_next)) {
+      stop = mine.stops[my_next]
+      @woods.visit(:player, stop.tree, stop.action, sap_tick(:player, day, stop))
+      my_next += 1
+    } else {
+      stop = theirs.stops[their_next]
+      @woods.visit(:rival, stop.tree, stop.action, sap_tick(:rival, day, stop))
+      their_next += 1
+    }
+  }
+
+  @days_played = day
+}
+
+// Within the same hour the player comes first, since the rival's clock is behind.
+fn is_sooner(mine: read Stop?, theirs: read Stop?) -> Bool {
+  my_stop = mine else return false
+  their_stop = theirs else return true
+  my_stop.reaches_sap() <= their_stop.reaches_sap()
+}
+
+pub fn sap_tick(who: Marmoset, day: Day, stop: Stop) -> Tick {
+  tick_at(who, day, stop.reaches_sap())
+}
+
+spec fn follows(visits: [Visit], stops: [Stop], day: Int) -> Bool {
+  visits.size == stops.size and every at, visit in visits {
+    visit.tree == stops[at].tree
+      and visit.action == stops[at].action
+      and visit.at == 24 * (day - 1) + 2 * (stops[at].reaches_sap() - 6) + Int(visit.who)
+  }
+}
