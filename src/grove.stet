@@ -22,6 +22,13 @@ pub table Marmoset | nest: Place {
   rival            | Place { row: 1, column: 2 }
 }
 
+pub fn Marmoset.other(self) -> Marmoset {
+  match self {
+    :player => :rival
+    :rival => :player
+  }
+}
+
 // Each branch joins two neighbors in a row or a column, and takes an hour.
 pub fn travel_hours(from: Place, to: Place) -> Int {
   (from.row - to.row).abs() + (from.column - to.column).abs()
