@@ -1,7 +1,7 @@
 // The time that both marmosets share, which counts half hours of daylight and skips the nights.
 //
 // The player acts on even ticks and the rival on odd ones, so they never reach a hole together.
-import ./circuit { Hour, dawn, dusk }
+import ./circuit { Hour, Stop, dawn, dusk }
 import ./grove { Marmoset }
 
 pub const last_day = 8
@@ -17,6 +17,10 @@ pub fn tick_at(who: Marmoset, day: Day, hour: Hour) -> Tick {
   }
 
   (day - 1) * ticks_per_day + 2 * (hour - dawn) + lag
+}
+
+pub fn sap_tick(who: Marmoset, day: Day, stop: Stop) -> Tick {
+  tick_at(who, day, stop.reaches_sap())
 }
 
 pub fn day_of(tick: Tick) -> Int { tick / ticks_per_day + 1 }

@@ -1,6 +1,6 @@
 // A duel, from the first dawn to the last dusk.
 import ./circuit { Circuit, Stop }
-import ./clock { Day, Tick, last_day, tick_at }
+import ./clock { Day, last_day, sap_tick }
 import ./grove { Grove, Marmoset }
 import ./notebook { Notebook, visits_by }
 import ./woods { Visit, Woods }
@@ -75,10 +75,6 @@ fn is_sooner(mine: read Stop?, theirs: read Stop?) -> Bool {
   my_stop = mine else return false
   their_stop = theirs else return true
   my_stop.reaches_sap() <= their_stop.reaches_sap()
-}
-
-pub fn sap_tick(who: Marmoset, day: Day, stop: Stop) -> Tick {
-  tick_at(who, day, stop.reaches_sap())
 }
 
 spec fn follows(visits: [Visit], stops: [Stop], day: Int) -> Bool {
