@@ -58,6 +58,10 @@ pub fn Circuit.arrival(self, place: Place) -> Int {
   last.end() + travel_hours(last.tree.place, place)
 }
 
+pub fn Circuit.last_stop_at(self, tree: Tree) -> Stop? {
+  @stops.last_where(stop => stop.tree == tree)
+}
+
 // Adds a stop to the end. The marmoset waits out any spare time before it.
 pub fn Circuit.add(edit self, tree: Tree, action: Action, start: Int) {
   claim @who == old @who

@@ -3,13 +3,19 @@ import ./circuit { Circuit, Stop }
 import ./clock { Day, last_day, sap_tick }
 import ./grove { Grove, Marmoset }
 import ./notebook { Notebook, visits_by }
+import ./rival
 import ./woods { Visit, Woods }
 
 pub type DaysPlayed = Int where 0 <= it <= last_day
 
-pub type Duel { pub readonly woods: Woods, pub readonly days_played: DaysPlayed = 0 }
+// `seed` chooses the rival's whims.
+pub type Duel {
+  pub readonly woods: Woods,
+  pub readonly seed: u32,
+  pub readonly days_played: DaysPlayed = 0,
+}
 
-pub fn Duel.new(grove: Grove) -> Duel { Duel { woods: Woods.new(grove) } }
+pub fn Duel.new(grove: Grove, seed: u32) -> Duel { Duel { woods: Woods.new(grove), seed } }
 
 // Returns the day to plan next, or none if the duel is over.
 pub fn Duel.today(self) -> Day? { Day.of(@days_played + 1) }
@@ -30,8 +36,35 @@ spec fn drops_of(visits: [Visit], who: Marmoset) -> Int {
   visits_by(visits, who).sum(visit => Int(visit.drops()))
 }
 
+fn Duel.rival_circuit(self, day: Day) -> Circuit { rival.plan(@notebook(:rival), day, @seed) }
+
+// The rival learns about the player only from holes that it visits. If its own visits went the same
+// way in two duels, then it plans the same circuit in both, whatever else the player did.
+pub proof fn rival_knows_only_its_own_visits(a: Duel, b: Duel, day: Day) {
+  require a.woods.grove == b.woods.grove and a.seed == b.seed
+  require visits_by(a.woods.visits, :rival) == visits_by(b.woods.visits, :rival)
+
+  claim if a.rival_circuit(day) returns one and b.rival_circuit(day) returns other { one == other }
+}
+
+pub fn Duel.play_day(edit self, mine: Circuit) {
+  require mine.who == :player and @days_played < last_day
+
+  spec before = old @woods.visits
+  claim follows(visits_by(@woods.visits[before.size..], :player), mine.stops, @days_played)
+
+  // The rival goes by the plan that it made from its notebook, without seeing the player's.
+  claim follows(
+    visits_by(@woods.visits[before.size..], :rival),
+    (old self).rival_circuit(@days_played).stops,
+    @days_played,
+  )
+
+  @follow(mine, @rival_circuit(@days_played + 1))
+}
+
 // Sends both marmosets around their circuits.
-pub fn Duel.play_day(edit self, mine: Circuit, theirs: Circuit) {
+fn Duel.follow(edit self, mine: Circuit, theirs: Circuit) {
   require mine.who == :player and theirs.who == :rival
   require @days_played < last_day
 

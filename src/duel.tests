@@ -3,22 +3,22 @@ import ./grove { Tree }
 import ./helpers { Wish, circuit_from, even_grove }
 
 test "whoever comes just ahead takes nearly all" {
-  var duel = Duel.new(even_grove())
+  var duel = Duel.new(even_grove(), 0)
   var digs = Circuit.new(:player), drinks = Circuit.new(:player), robs = Circuit.new(:rival)
   digs.add(:dragon, :dig, 7)
   drinks.add(:dragon, :drink, 8)
   robs.add(:dragon, :drink, 7)
 
-  duel.play_day(digs, robs)
+  duel.follow(digs, robs)
   expect duel.leader() is none
-  duel.play_day(drinks, robs)
+  duel.follow(drinks, robs)
   expect duel.woods.visits.map(visit => visit.found) == [:no_hole, :new_hole, :sap(80), :sap(5)]
   expect duel.leader() == :rival and duel.today() == 3
 }
 
 test "a duel ends after its last day" {
-  var duel = Duel.new(even_grove())
-  for _ in 0..8 { duel.play_day(Circuit.new(:player), Circuit.new(:rival)) }
+  var duel = Duel.new(even_grove(), 0)
+  for _ in 0..8 { duel.follow(Circuit.new(:player), Circuit.new(:rival)) }
   expect duel.today() is none
 }
 
@@ -26,11 +26,11 @@ test "a duel ends after its last day" {
 test "the meals match a plain model" (seed: u8, days: [(List<Wish>, List<Wish>); 8]) {
   var rng = random.new(seed)
   grove = Grove.grow(edit rng)
-  var duel = Duel.new(grove), levels = Map<Tree, Int>(), meals = List<(Marmoset, Tree, Int)>()
+  var duel = Duel.new(grove, 0), levels = Map<Tree, Int>(), meals = List<(Marmoset, Tree, Int)>()
   for (my_wishes, their_wishes) in days {
     mine = circuit_from(:player, my_wishes)
     theirs = circuit_from(:rival, their_wishes)
-    duel.play_day(mine, theirs)
+    duel.follow(mine, theirs)
 
     for half_hour in 12..36 {
       circuit = if half_hour % 2 == 0 { mine } else { theirs }

@@ -41,7 +41,7 @@ const share_for_scouting = 0.05
 // The part of a new hole's future sap that its digger expects to get beyond the other's part.
 fn Forecast.share_for_digging(self, tree: Tree) -> F64 {
   match travel_hours(@notebook.who.nest, tree.place) - @other_distance(tree) {
-    0 => 0.2
+    0 => 0.3
     difference => if difference < 0 { 0.4 } else { 0.0 }
   }
 }
@@ -53,7 +53,8 @@ fn Forecast.other_distance(self, tree: Tree) -> Int {
 // Returns the chance that the other has dug a tree that's been out of sight for so long.
 fn Forecast.chance_of_hole(self, tree: Tree, unseen_ticks: Int) -> F64 {
   days = F64(max(unseen_ticks - 2 * Action.dig.hours, 0)) / F64(ticks_per_day)
-  daily_chance = 0.6 / F64(@other_distance(tree))
+  wasted_looks = @notebook.visits.count(visit => visit.tree == tree)
+  daily_chance = 0.6 / F64(@other_distance(tree) + wasted_looks)
   1.0 - (1.0 - daily_chance).pow(days)
 }
 
