@@ -25,6 +25,8 @@ pub fn sap_tick(who: Marmoset, day: Day, stop: Stop) -> Tick {
 
 pub fn day_of(tick: Tick) -> Int { tick / ticks_per_day + 1 }
 
+pub fn hour_text(hour: Int) -> Text { "{hour.zero_pad(2)}:00" }
+
 pub fn time_of_day(tick: Tick) -> Text {
   minutes = 60 * dawn + 30 * (tick % ticks_per_day)
   "{(minutes / 60).zero_pad(2)}:{(minutes % 60).zero_pad(2)}"

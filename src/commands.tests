@@ -1,0 +1,40 @@
+import ./helpers { Wish, circuit_from }
+
+// Returns the stops that a line plans, or what the player is told is wrong with it.
+fn outcome(line: Str) -> Text {
+  command = parse(line) catch mistake { return mistake.message() }
+  :plan(circuit) = command else return "not a plan"
+  circuit.stops.map(stop => "{stop.action.name} {stop.tree.name} {stop.start}").join(", ")
+}
+
+expect parse("  GO ") == :go and parse("") == :blank and parse("?") == :help
+expect parse("rest") == :plan(Circuit.new(:player))
+
+expect outcome("dig acacia, dig balsa") == "dig acacia 7, dig balsa 12"
+expect outcome("a b d g") == "drink acacia 7, drink balsa 9, drink dragon 11, drink guava 14"
+expect outcome("dig e f") == "dig ebony 7, drink fig 12"
+expect outcome("Drink Fig at 09:00,d 13 d") == "drink fig 9, drink dragon 13, drink dragon 14"
+
+expect outcome("oak") == "\"oak\" isn't a tree. Type help to see how to plan a circuit."
+expect outcome("a dig") == "Say which tree, as in \"dig fig\"."
+expect outcome("fig at") == "Say at what hour, as in \"fig at 14\"."
+expect outcome("fig at 9:30").starts_with("\"9:30\" won't do. You move on the hour")
+expect outcome("fig at -9").contains("won't do") and outcome("fig 24").contains("won't do")
+expect outcome("fig 99999999999999999999").contains("won't do")
+expect outcome("fig at 7") == "You can't be at Fig before 08:00."
+
+expect outcome("dig a dig b d")
+  == "That doesn't fit in the day: after Dragon you'd be 1 hour late home."
+
+expect outcome("a 16 g 17") == "That doesn't fit in the day: you can't reach Guava before dusk."
+
+test "any circuit can be typed" (wishes: List<Wish>) {
+  circuit = circuit_from(:player, wishes)
+  line =
+    circuit.stops.map(stop => "{stop.action.name} {stop.tree.title} at {stop.start}").join(", ")
+  expect parse(if line.is_empty() { "rest" } else { line }) == :plan(circuit)
+}
+
+test "no line causes a panic, or gets control characters echoed" (line: Text) {
+  expect not outcome(line).char_list().any(c => c.is_unsafe_to_print())
+}
