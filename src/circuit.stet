@@ -80,3 +80,8 @@ pub fn Circuit.add(edit self, tree: Tree, action: Action, start: Int) {
 
   @stops.push(Stop { tree, action, start })
 }
+
+// Returns the same circuit for another day, with a drink in place of each dig.
+pub fn Circuit.repeated(self) -> Circuit {
+  Circuit { who: @who, stops: @stops.map(stop => Stop { ..stop, action: :drink }) }
+}

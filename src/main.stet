@@ -1,8 +1,7 @@
 // Who Drank My Sap: a hidden-route duel between marmosets, played a line at a time.
 import cli
-import random
-import ./grove { Grove }
-import ./screens
+import io
+import ./session { Session }
 
 // A hidden-route duel between marmosets.
 data Options {
@@ -11,10 +10,20 @@ data Options {
 
 Options is cli.Cli { seed as "--seed NUMBER" }
 
+// The end of the input ends the duel, as `quit` does.
+fn play(seed: u32) {
+  var session = Session.new(seed), input = io.stdin()
+  Console.print(session.opening())
+  while session.today() is some(day) and input.read_line() is some(line) {
+    Console.print(session.reply(day, line.utf8_lossy()))
+  }
+
+  Console.print(session.closing())
+}
+
 fn main() -> u8 {
   options = cli.read<Options>("sap") catch e { return cli.report(e) }
   seed = options.seed else u32(Random.below(1_000_000))
-  var rng = random.new(seed)
-  Console.print(screens.map(Grove.grow(edit rng)))
+  play(seed) catch e { return io.report(2, "sap: {e}") }
   0
 }

@@ -1,5 +1,31 @@
-// What the player reads during a duel.
+// What the player reads during a duel. It all comes from the player's own notebook and circuit, so
+// none of it can give the rival away.
+import ./circuit { Action, Circuit, Stop, dawn, dusk }
+import ./clock { Day, Tick, day_of, hour_text, last_day, sap_tick, time_of_day }
 import ./grove { Grove, Tree }
+import ./notebook { Notebook }
+import ./woods { gathered }
+
+pub fn help() -> Text {
+  """
+    You and a rival marmoset share seven trees, and never see each other. Whoever
+    drinks more sap in {last_day} days wins.
+
+    Each day you plan a circuit, from your nest at {hour_text(dawn)} and home by {hour_text(dusk)}.
+    A branch takes 1 hour, a drink {Action.drink.hours} hour, and digging a tree's hole {Action.dig.hours} hours.
+    A hole fills at its tree's rate, in daylight only. Either of you can empty it.
+
+    You move on the hour, and the rival on the half hour. A small meal tells you
+    when it came, so try to get there just ahead of it. It's doing the same to you.
+
+      dig acacia, dig balsa   plan a circuit: dig these trees, in this order
+      dig e f at 13 d         first letters will do. A tree by itself is a drink,
+                              and "at" waits for that hour
+      rest                    plan to stay in your nest
+      go                      follow your plan
+      map, help, quit
+    """
+}
 
 pub fn map(grove: Grove) -> Text {
   branches = "       |               |               |"
@@ -24,3 +50,96 @@ fn flow_label(grove: Grove, tree: Tree) -> Text {
   flow = grove.flow(tree)
   "{"{flow.per_hour()}".pad_start(3)}/h, max {flow.capacity}".pad_end(16)
 }
+
+pub fn morning(notebook: Notebook, day: Day) -> Text {
+  heading = "=== Day {day} of {last_day}. You've drunk {drops(notebook.total())}. ==="
+  "{heading}\n\n{map(notebook.grove)}"
+}
+
+pub fn prompt(plan: read Circuit?) -> Text {
+  circuit = plan else return "Type a circuit, such as: dig acacia, dig balsa"
+  "Your plan: {typed_form(circuit)}\nType go, or another circuit."
+}
+
+// Returns a line that would plan this circuit.
+pub fn typed_form(circuit: Circuit) -> Text {
+  if circuit.stops.is_empty() { return "rest" }
+
+  stops = circuit.stops.map(stop => {
+    "{if stop.action is :dig { "dig " } else { "" }}{stop.tree.name} at {stop.start}"
+  })
+
+  stops.join(", ")
+}
+
+// Shows what a plan would bring if the rival stayed away.
+pub fn timetable(notebook: Notebook, day: Day, circuit: Circuit) -> Text {
+  if circuit.stops.is_empty() { return "  You'd stay in your nest all day." }
+
+  var lines = List<Text>(), emptied = Map<Tree, Tick>()
+  for stop in circuit.stops {
+    at = sap_tick(:player, day, stop)
+    last = emptied.get(stop.tree) else notebook.last_emptied(stop.tree)
+    outlook = match (stop.action, last) {
+      (:drink, some(then)) => "expect {drops(gathered(notebook.grove.flow(stop.tree), at - then))}"
+      (:drink, none) => "look for a hole, though you know of none"
+      (:dig, some(_)) => "dig until {hour_text(stop.end())}, though there's a hole already"
+      (:dig, none) => "dig until {hour_text(stop.end())}"
+    }
+
+    if stop.action is :dig or last is not none { emptied[stop.tree] = at }
+    lines.push(stop_line(hour_text(stop.start), stop.tree, outlook))
+  }
+
+  lines.push("  {hour_text(circuit.arrival(circuit.who.nest))}  home")
+  lines.join("\n")
+}
+
+// Tells what the player found on a day, and what that gives away.
+pub fn evening(notebook: Notebook, day: Day) -> Text {
+  var lines = List<Text>()
+  for index, visit in notebook.visits {
+    if day_of(visit.at) != day { continue }
+    lines.push(stop_line(time_of_day(visit.at), visit.tree, finding(notebook, index)))
+  }
+
+  if lines.is_empty() { return "You doze in your nest all day." }
+  "How day {day} went:\n{lines.join("\n")}"
+}
+
+fn finding(notebook: Notebook, index: Size) -> Text {
+  visit = notebook.visits[index]
+  clue = notebook.clue(index) else {
+    return if visit.found is :new_hole {
+      "Your hole is dug, and begins to fill."
+    } else {
+      "No hole."
+    }
+  }
+
+  meal = drops(visit.drops())
+  match (clue, notebook.before(index).expected(visit.tree, visit.at)) {
+    (:untouched, _) => "{meal}, untouched since your last visit."
+    (:brimming, some(_)) => "{meal}. It's full, so no telling who came."
+    (:brimming, none) => "The rival has dug here! {meal}, a full hole."
+    (:other_came_at(then), some(expected)) =>
+      "Only {visit.drops()} of {expected} drops! The rival drank {moment(then, visit.at)}."
+    (:other_came_at(then), none) =>
+      "The rival's hole! {meal}, so it was here {moment(then, visit.at)}."
+  }
+}
+
+// A hole fills within 16 hours of daylight, so a clue can be as old as the day before yesterday.
+fn moment(then: Tick, now: Tick) -> Text {
+  match day_of(now) - day_of(then) {
+    0 => "at {time_of_day(then)}"
+    1 => "at {time_of_day(then)} yesterday"
+    else => "at {time_of_day(then)} on day {day_of(then)}"
+  }
+}
+
+fn stop_line(time: Str, tree: Tree, text: Str) -> Text {
+  "  {time}  {tree.title.pad_end(6)}  {text}"
+}
+
+pub fn drops(count: Int) -> Text { count.with_noun("drop", "drops") }

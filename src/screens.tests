@@ -1,0 +1,51 @@
+import ./clock { tick_at }
+import ./helpers { even_grove }
+import ./woods { Woods }
+
+// Two days in which the player comes upon every kind of finding.
+fn eventful_notebook() -> Notebook {
+  var woods = Woods.new(even_grove())
+  woods.visit(:player, :acacia, :dig, tick_at(:player, 1, 11))
+  woods.visit(:rival, :cedar, :dig, tick_at(:rival, 1, 11))
+  woods.visit(:rival, :balsa, :dig, tick_at(:rival, 1, 16))
+  woods.visit(:player, :acacia, :drink, tick_at(:player, 2, 7))
+  woods.visit(:player, :acacia, :drink, tick_at(:player, 2, 8))
+  woods.visit(:player, :balsa, :drink, tick_at(:player, 2, 10))
+  woods.visit(:player, :cedar, :drink, tick_at(:player, 2, 12))
+  woods.visit(:rival, :balsa, :drink, tick_at(:rival, 2, 13))
+  woods.visit(:player, :balsa, :drink, tick_at(:player, 2, 14))
+  woods.visit(:player, :dragon, :drink, tick_at(:player, 2, 16))
+  Notebook.of(woods, :player)
+}
+
+test "the evening tells each finding, and what it gives away" {
+  expect evening(eventful_notebook(), 1) == """
+    How day 1 went:
+      11:00  Acacia  Your hole is dug, and begins to fill.
+    """
+  expect evening(eventful_notebook(), 2) == """
+    How day 2 went:
+      07:00  Acacia  80 drops. It's full, so no telling who came.
+      08:00  Acacia  10 drops, untouched since your last visit.
+      10:00  Balsa   The rival's hole! 55 drops, so it was here at 16:30 yesterday.
+      12:00  Cedar   The rival has dug here! 80 drops, a full hole.
+      14:00  Balsa   Only 5 of 40 drops! The rival drank at 13:30.
+      16:00  Dragon  No hole.
+    """
+  expect evening(eventful_notebook(), 3) == "You doze in your nest all day."
+}
+
+test "a timetable allows for the plan's own digs and drinks" {
+  var circuit = Circuit.new(:player)
+  circuit.add(:balsa, :drink, 8)
+  circuit.add(:dragon, :drink, 10)
+  circuit.add(:dragon, :dig, 11)
+  circuit.add(:dragon, :drink, 16)
+  expect timetable(eventful_notebook(), 3, circuit) == """
+      08:00  Balsa   expect 60 drops
+      10:00  Dragon  look for a hole, though you know of none
+      11:00  Dragon  dig until 15:00
+      16:00  Dragon  expect 10 drops
+      18:00  home
+    """
+}

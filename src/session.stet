@@ -1,0 +1,73 @@
+// The conversation with the player: each line that's typed gets a reply.
+import random
+import ./circuit { Circuit }
+import ./clock { Day }
+import ./commands
+import ./duel { Duel }
+import ./grove { Grove }
+import ./screens
+
+// `plan` is what `go` would follow.
+pub type Session { duel: Duel, plan: Circuit? = none, has_quit: Bool = false }
+
+pub fn Session.new(seed: u32) -> Session {
+  var rng = random.new(seed)
+  Session { duel: Duel.new(Grove.grow(edit rng), seed) }
+}
+
+// Returns the day that's being planned, or none if the duel is over.
+pub fn Session.today(self) -> Day? {
+  if @has_quit { none } else { @duel.today() }
+}
+
+pub fn Session.opening(self) -> Text {
+  paragraphs([
+    "WHO DRANK MY SAP",
+    screens.help(),
+    screens.morning(@duel.notebook(:player), 1),
+    screens.prompt(@plan),
+  ])
+}
+
+pub fn Session.reply(edit self, day: Day, line: Str) -> Text {
+  answer = @answer(day, line)
+  paragraphs([answer, if @today() is none { "" } else { screens.prompt(@plan) }])
+}
+
+fn Session.answer(edit self, day: Day, line: Str) -> Text {
+  command = commands.parse(line) catch mistake { return mistake.message() }
+  match command {
+    :plan(circuit) => {
+      @plan = circuit
+      screens.timetable(@duel.notebook(:player), day, circuit)
+    }
+    :go => @go(day)
+    :map => screens.map(@duel.woods.grove)
+    :help => screens.help()
+    :quit => {
+      @has_quit = true
+      ""
+    }
+    :blank => ""
+  }
+}
+
+fn Session.go(edit self, day: Day) -> Text {
+  circuit = @plan else return "You have no plan yet."
+  @duel.play_day(circuit)
+  @plan = circuit.repeated()
+
+  notebook = @duel.notebook(:player)
+  evening = screens.evening(notebook, day)
+  tomorrow = @duel.today() else return evening
+  "{evening}\n\n{screens.morning(notebook, tomorrow)}"
+}
+
+pub fn Session.closing(self) -> Text {
+  "\nYou drank {@duel.notebook(:player).total()}, and the rival {@duel.notebook(:rival).total()}."
+}
+
+// Puts a blank line before each part that isn't empty.
+fn paragraphs(parts: [Text]) -> Text {
+  parts.filter(part => not part.is_empty()).map(part => "\n{part}").join("\n")
+}
