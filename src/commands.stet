@@ -4,7 +4,7 @@ import ./circuit { Action, Circuit, Misfit, dusk }
 import ./clock { hour_text }
 import ./grove { Tree }
 
-pub type Command = plan(Circuit) | go | map | help | quit | blank
+pub type Command = plan(Circuit) | go | map | notes | help | quit | blank
 
 pub type Mistake =
   | unknown_word(Text)
@@ -19,6 +19,7 @@ pub fn parse(line: Str) -> Command {
     "" => :blank
     "go" => :go
     "map" => :map
+    "notes" => :notes
     "help" | "?" => :help
     "quit" => :quit
     "rest" => :plan(Circuit.new(:player))

@@ -47,6 +47,16 @@ pub fn Notebook.clue(self, index: Size) -> Clue? {
   read_clue(@grove, @visits[..index], @visits[index])
 }
 
+// Returns the times when the clues place the other marmoset at a tree, oldest first.
+pub fn Notebook.sightings(self, tree: Tree) -> List<Tick> {
+  var times = List<Tick>()
+  for index, visit in @visits {
+    if visit.tree == tree and @clue(index) is :other_came_at(then) { times.push(then) }
+  }
+
+  times
+}
+
 fn read_clue(grove: Grove, earlier: [Visit], visit: Visit) -> Clue? {
   :sap(drops) = visit.found else return none
   flow = grove.flow(visit.tree)

@@ -1,5 +1,6 @@
 // What the player reads during a duel. It all comes from the player's own notebook and circuit, so
 // none of it can give the rival away.
+import unicode
 import ./circuit { Action, Circuit, Stop, dawn, dusk }
 import ./clock { Day, Tick, day_of, hour_text, last_day, sap_tick, time_of_day }
 import ./grove { Grove, Tree }
@@ -23,7 +24,7 @@ pub fn help() -> Text {
                               and "at" waits for that hour
       rest                    plan to stay in your nest
       go                      follow your plan
-      map, help, quit
+      map, notes, help, quit
     """
 }
 
@@ -53,8 +54,28 @@ fn flow_label(grove: Grove, tree: Tree) -> Text {
 
 pub fn morning(notebook: Notebook, day: Day) -> Text {
   heading = "=== Day {day} of {last_day}. You've drunk {drops(notebook.total())}. ==="
-  "{heading}\n\n{map(notebook.grove)}"
+  if notebook.visits.is_empty() { return "{heading}\n\n{map(notebook.grove)}" }
+  "{heading}\n\n{map(notebook.grove)}\n\n{notes(notebook)}"
 }
+
+// Sums up what the player knows about each tree.
+pub fn notes(notebook: Notebook) -> Text {
+  var rows: List<List<Text>> = [["Tree", "Your last visit", "The rival's latest known visits"]]
+  for tree in Tree.all {
+    last = notebook.visits.last_where(visit => visit.tree == tree) else {
+      rows.push([tree.title, "never"])
+      continue
+    }
+
+    last_visit = if last.found is :no_hole { "{date(last.at)}, no hole" } else { date(last.at) }
+    sightings = notebook.sightings(tree)
+    rows.push([tree.title, last_visit, sightings.last_items(3).map(at => date(at)).join(", ")])
+  }
+
+  unicode.format_table(rows, []).lines().map(line => "  {line}").join("\n")
+}
+
+fn date(tick: Tick) -> Text { "day {day_of(tick)} {time_of_day(tick)}" }
 
 pub fn prompt(plan: read Circuit?) -> Text {
   circuit = plan else return "Type a circuit, such as: dig acacia, dig balsa"

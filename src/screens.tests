@@ -49,3 +49,16 @@ test "a timetable allows for the plan's own digs and drinks" {
       18:00  home
     """
 }
+
+test "the notes have each tree's last visit, and the rival's" {
+  expect notes(eventful_notebook()).lines() == [
+    "  Tree    Your last visit       The rival's latest known visits",
+    "  Acacia  day 2 08:00",
+    "  Balsa   day 2 14:00           day 1 16:30, day 2 13:30",
+    "  Cedar   day 2 12:00",
+    "  Dragon  day 2 16:00, no hole",
+    "  Ebony   never",
+    "  Fig     never",
+    "  Guava   never",
+  ]
+}

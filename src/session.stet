@@ -5,6 +5,7 @@ import ./clock { Day }
 import ./commands
 import ./duel { Duel }
 import ./grove { Grove }
+import ./replay { replay }
 import ./screens
 
 // `plan` is what `go` would follow.
@@ -43,6 +44,7 @@ fn Session.answer(edit self, day: Day, line: Str) -> Text {
     }
     :go => @go(day)
     :map => screens.map(@duel.woods.grove)
+    :notes => screens.notes(@duel.notebook(:player))
     :help => screens.help()
     :quit => {
       @has_quit = true
@@ -63,9 +65,7 @@ fn Session.go(edit self, day: Day) -> Text {
   "{evening}\n\n{screens.morning(notebook, tomorrow)}"
 }
 
-pub fn Session.closing(self) -> Text {
-  "\nYou drank {@duel.notebook(:player).total()}, and the rival {@duel.notebook(:rival).total()}."
-}
+pub fn Session.closing(self) -> Text { paragraphs([replay(@duel)]) }
 
 // Puts a blank line before each part that isn't empty.
 fn paragraphs(parts: [Text]) -> Text {

@@ -15,7 +15,7 @@ test "go needs a plan, and then repeats it with drinks for digs" {
 test "a line that isn't a new plan keeps the plan and the day" {
   var session = Session.new(1)
   _ = session.type_line("dig fig")
-  reply = session.type_line(each("", "map", "help", "oak", "dig c dig g"))
+  reply = session.type_line(each("", "map", "notes", "help", "oak", "dig c dig g"))
   expect reply.contains("Your plan: dig fig at 8") and session.today() == 1
 }
 
@@ -28,7 +28,7 @@ test "the player is told nothing about where the rival went, but by meals" (
   var other = Session { duel: Duel.new(even_grove(), seeds.1) }
   for wishes in days {
     plan = screens.typed_form(circuit_from(:player, wishes))
-    for line in [plan, "map", "go"] {
+    for line in [plan, "map", "go", "notes"] {
       replies = (one.type_line(line), other.type_line(line))
       if one.duel.notebook(:player) != other.duel.notebook(:player) { return }
       expect replies.0 == replies.1
