@@ -2,6 +2,7 @@ import random
 import ./circuit { Circuit }
 import ./grove { Grove }
 import ./helpers { Wish, circuit_from, even_grove }
+import ./rival
 
 // Reads a row of the replay as a person would: each stop's half hour by the ruler, its tree's
 // letter, whether it's a dig, and its drops.
@@ -58,4 +59,21 @@ test "the verdict names a winner only after the last day" {
   duel.play_day(Circuit.new(:player))
   expect verdict(duel).starts_with("You drank 0 drops, and came just ahead 0 times.")
   expect verdict(duel).contains("The rival wins.") and verdict(duel).ends_with("--seed 7.")
+}
+
+test "the verdict goes to whoever drank more" {
+  var winners = Set<Marmoset>()
+  for seed in 0..12 {
+    var duel = Duel.new(even_grove(), u32(seed))
+    while duel.today() is some(day) {
+      duel.play_day(rival.plan(duel.notebook(:player), day, u32(seed + 100)))
+    }
+
+    lead = duel.notebook(:player).total() - duel.notebook(:rival).total()
+    expect verdict(duel).contains("You win!") == (lead > 0)
+    expect verdict(duel).contains("The rival wins.") == (lead < 0)
+    if duel.leader() is some(winner) { winners.add(winner) }
+  }
+
+  expect winners.size == 2
 }
