@@ -4,7 +4,9 @@
 - **Does sap gather at night?** The spec doesn't say. Here it doesn't: 18:00 runs straight on to
   06:00. A night's sap would fill most holes and wipe out the clues of the day before.
 - **Who drinks when both arrive at once?** Here they never do. The player moves on the hour and the
-  rival on the half hour, so a meal is never split and its size always gives an exact time.
+  rival on the half hour, so a meal is never split and its size gives an exact time. The
+  rival's day is as long as the player's, but runs from 06:30 to 18:30. Being first out favors the
+  player: the rival's own planner wins about three duels in four from the player's nest.
 
 ## Rules that must always hold
 1. A hole holds just what its fixed rate has gathered since it was dug or last drunk, up to its
@@ -16,3 +18,17 @@
 5. Until the duel ends, I learn about the rival only from holes that I actually visit.
 6. A clue never lies: if my notes say when the rival was at a hole, it was there then.
 7. The final replay shows both routes as they happened, and whoever drank more wins.
+
+## Other rules
+- A tree has at most one hole. It starts empty when the digging ends, never heals and has no owner.
+- A drink empties the hole at the start of its hour. Nobody can leave some sap behind.
+- A circuit can't change during the day. A drink at a tree with no hole still takes its hour. A dig
+  at a tree that has a hole still takes four, and ends with a drink.
+- A full hole doesn't tell when it was last emptied.
+- A clue doesn't tell a drink from the end of a dig, and only dates the latest visit.
+- Both marmosets know every tree's rate and capacity from the start. The grove looks the same from
+  either nest.
+- The rival's score is hidden until the replay. Equal scores are a draw, and a duel that's left early
+  has no winner.
+- The same seed and the same lines give the same duel.
+- A line that's refused leaves the plan as it was.
