@@ -1,7 +1,7 @@
 // The holes and their sap. The whole state is the list of visits, since a hole's level depends only
 // on when it was last emptied.
-import ./circuit { Action }
-import ./clock { Tick }
+import ./circuit { Action, Hour, dusk }
+import ./clock { Day, Tick, tick_at }
 import ./grove { Drops, Flow, Grove, Marmoset, Tree }
 
 pub type Finding =
@@ -71,6 +71,14 @@ pub fn last_emptied(visits: [Visit], tree: Tree) -> Tick? {
 
 // Returns what an empty hole holds after it's been left alone.
 pub fn gathered(flow: Flow, ticks: Tick) -> Drops { min(flow.rate * ticks, flow.capacity) }
+
+// The hourly rate that's given for the map is what a hole gathers in any hour of either clock.
+pub proof fn hourly_rate_is_true(flow: Flow, who: Marmoset, day: Day, hour: Hour) {
+  require hour < dusk
+
+  spec an_hour = tick_at(who, day, hour + 1) - tick_at(who, day, hour)
+  claim flow.per_hour() == flow.rate * an_hour
+}
 
 pub fn Woods.new(grove: Grove) -> Woods {
   claim result.grove == grove and result.visits.is_empty()
