@@ -66,47 +66,105 @@ fn read_clue(grove: Grove, earlier: [Visit], visit: Visit) -> Clue? {
   if last_emptied(earlier, visit.tree) == emptied { :untouched } else { :other_came_at(emptied) }
 }
 
-// A clue never lies: if it says that the other marmoset was at a hole, it was there at that time.
+// A clue never lies, and none goes missing. Since the cases exclude each other, this also says that
+// every robbery is reported, unless the hole has filled again or a later robbery hides it.
 pub proof fn clues_are_true(woods: Woods, who: Marmoset, index: Size) {
   require index < Notebook.of(woods, who).visits.size
 
   spec notebook = Notebook.of(woods, who)
-  claim if notebook.clue(index) is :other_came_at(then) {
-    other_was_at(woods.visits, who, notebook.visits[index].tree, then)
+  spec meal = notebook.visits[index]
+  spec clue = notebook.clue(index)
+  spec own_last = emptied_at(notebook.visits[..index], meal.tree)
+
+  claim (clue is none) == (meal.found is not :sap(_))
+  claim (clue == :brimming) == (meal.found == :sap(woods.grove.flow(meal.tree).capacity))
+  claim if clue == :untouched {
+    own_last is some(mine) and nobody_came(woods.visits, meal.tree, mine, meal.at)
   }
 
-  own_meals_are_explained(woods.grove, woods.visits, who, index)
+  claim if clue is :other_came_at(then) {
+    other_was_at(woods.visits, who, meal.tree, then)
+      and nobody_came(woods.visits, meal.tree, then, meal.at)
+      and then <= meal.at
+      and if own_last is some(mine) { mine < then }
+  }
+
+  spec position = position_of(woods.visits, who, index)
+  spec earlier = woods.visits[..position]
+  visits_are_sorted(woods.visits)
+  someone_emptied_it(earlier, who, meal.tree)
+  nobody_came_since(woods.grove, earlier, meal.tree)
+
+  // A meal below capacity gives the exact time when the hole was last emptied.
+  spec flow = woods.grove.flow(meal.tree)
+  prove is_right_finding(woods.grove, earlier, meal)
+  prove if meal.found is :sap(drops) and drops != flow.capacity {
+    emptied_at(earlier, meal.tree) is some(then) and then == meal.at - drops / flow.rate
+  }
+
+  prove if emptied_at(earlier, meal.tree) is some(then) {
+    nobody_came(woods.visits, meal.tree, then, meal.at)
+  }
 }
 
 spec fn other_was_at(visits: [Visit], who: Marmoset, tree: Tree, then: Int) -> Bool {
-  any visit in visits { visit.who != who and visit.tree == tree and visit.at == then }
-}
-
-// A meal below capacity dates from the marmoset's own last visit, or from one of the other's.
-proof fn own_meals_are_explained(grove: Grove, visits: [Visit], who: Marmoset, index: Int) {
-  require every at, visit in visits { is_right_finding(grove, visits[..at], visit) }
-  require 0 <= index < visits_by(visits, who).size
-
-  spec own = visits_by(visits, who)
-  spec meal = own[index]
-  spec flow = grove.flow(meal.tree)
-  claim if meal.found is :sap(drops) and drops != flow.capacity {
-    emptied_at(own[..index], meal.tree) is some(mine) and mine == meal.at - drops / flow.rate
-      or other_was_at(visits, who, meal.tree, meal.at - drops / flow.rate)
-  }
-
-  spec earlier = visits[..visits.size - 1]
-  if index < visits_by(earlier, who).size {
-    own_meals_are_explained(grove, earlier, who, index)
-  } else {
-    someone_emptied_it(earlier, who, meal.tree)
+  any visit in visits {
+    visit.who != who and visit.tree == tree and visit.at == then and visit.found is not :no_hole
   }
 }
 
+spec fn nobody_came(visits: [Visit], tree: Tree, after: Int, before: Int) -> Bool {
+  every visit in visits { not (visit.tree == tree and after < visit.at < before) }
+}
+
+// Returns where one marmoset's visit comes among those of both.
+spec fn position_of(visits: [Visit], who: Marmoset, index: Int) -> Int {
+  claim if 0 <= index < visits_by(visits, who).size {
+    0 <= result < visits.size
+      and visits[result] == visits_by(visits, who)[index]
+      and visits_by(visits[..result], who) == visits_by(visits, who)[..index]
+  }
+
+  if visits.is_empty() { return 0 }
+  earlier = visits[..visits.size - 1]
+  if index < visits_by(earlier, who).size { position_of(earlier, who, index) } else { earlier.size }
+}
+
+proof fn visits_are_sorted(visits: [Visit]) {
+  require every at in 1..visits.size { visits[at - 1].at <= visits[at].at }
+
+  claim every late in 0..visits.size {
+    every early in 0..late { visits[early].at <= visits[late].at }
+  }
+}
+
+// A hole was last emptied either by the marmoset's own last visit, or by a later one of the
+// other's.
 proof fn someone_emptied_it(visits: [Visit], who: Marmoset, tree: Tree) {
   claim if emptied_at(visits, tree) is some(then) {
     emptied_at(visits_by(visits, who), tree) == then or other_was_at(visits, who, tree, then)
   }
 
+  claim if emptied_at(visits_by(visits, who), tree) is some(mine) {
+    any visit in visits { visit.tree == tree and visit.at == mine }
+  }
+
   if visits.size > 0 { someone_emptied_it(visits[..visits.size - 1], who, tree) }
+}
+
+// Once a hole is dug, every visit to its tree empties it.
+proof fn nobody_came_since(grove: Grove, visits: [Visit], tree: Tree) {
+  require every late in 0..visits.size {
+    every early in 0..late { visits[early].at <= visits[late].at }
+  }
+
+  require every at, visit in visits { is_right_finding(grove, visits[..at], visit) }
+
+  claim if emptied_at(visits, tree) is some(then) {
+    every visit in visits {
+      if visit.tree == tree { visit.at <= then }
+    }
+  }
+
+  if visits.size > 0 { nobody_came_since(grove, visits[..visits.size - 1], tree) }
 }

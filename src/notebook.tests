@@ -1,3 +1,4 @@
+import ./grove { Flow }
 import ./helpers { even_grove }
 
 test "a small meal tells when the other marmoset came" {
@@ -24,4 +25,16 @@ test "a full hole hides a robbery" {
   woods.visit(:rival, :fig, :drink, 15)
   woods.visit(:player, :fig, :drink, 32)
   expect Notebook.of(woods, :player).clue(1) == :brimming
+}
+
+test "sap that's more than a day old still tells who came" {
+  slow = Flow { rate: 1, capacity: 32 }
+  var woods = Woods.new(Grove { ..even_grove(), balsa_fig: slow })
+  woods.visit(:player, :fig, :dig, 12)
+  woods.visit(:rival, :fig, :drink, 19)
+  woods.visit(:player, :fig, :drink, 50)
+  woods.visit(:player, :fig, :drink, 80)
+
+  mine = Notebook.of(woods, :player)
+  expect mine.clue(1) == :other_came_at(19) and mine.clue(2) == :untouched
 }
