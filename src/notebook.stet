@@ -49,12 +49,23 @@ pub fn Notebook.clue(self, index: Size) -> Clue? {
 
 // Returns the times when the clues place the other marmoset at a tree, oldest first.
 pub fn Notebook.sightings(self, tree: Tree) -> List<Tick> {
+  claim every then: Tick { result.has(then) == @shows_visit(tree, then, @visits.size) }
+
   var times = List<Tick>()
   for index, visit in @visits {
+    invariant every then: Tick { times.has(then) == @shows_visit(tree, then, index) }
+
     if visit.tree == tree and @clue(index) is :other_came_at(then) { times.push(then) }
   }
 
   times
+}
+
+// One of the first `count` clues places the other marmoset at the tree at that time.
+spec fn Notebook.shows_visit(self, tree: Tree, then: Tick, count: Int) -> Bool {
+  any index, visit in @visits {
+    index < count and visit.tree == tree and @clue(index) == :other_came_at(then)
+  }
 }
 
 fn read_clue(grove: Grove, earlier: [Visit], visit: Visit) -> Clue? {
@@ -104,6 +115,20 @@ pub proof fn clues_are_true(woods: Woods, who: Marmoset, index: Size) {
 
   prove if emptied_at(earlier, meal.tree) is some(then) {
     nobody_came(woods.visits, meal.tree, then, meal.at)
+  }
+}
+
+// The other marmoset was at the tree at each of the times that the notes can list.
+pub proof fn sightings_are_true(woods: Woods, who: Marmoset, tree: Tree) {
+  spec notebook = Notebook.of(woods, who)
+  claim every then in notebook.sightings(tree) { other_was_at(woods.visits, who, tree, then) }
+
+  prove every index, visit in notebook.visits {
+    if notebook.clue(index) is :other_came_at(then) {
+      other_was_at(woods.visits, who, visit.tree, then)
+    }
+  } by {
+    clues_are_true(woods, who, index)
   }
 }
 
