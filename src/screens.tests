@@ -118,3 +118,50 @@ test "the map's numbers are what a hole gives after an hour, and after days" (se
     expect label == "{woods.visits[1].drops()}/h, max {woods.visits[2].drops()}"
   }
 }
+
+test "the notes have the rival's three latest visits, oldest first" {
+  var woods = Woods.new(even_grove())
+  woods.visit(:player, :fig, :dig, tick_at(:player, 1, 12))
+  for day in 2..=6 {
+    woods.visit(:rival, :fig, :drink, tick_at(:rival, day, 7 + day))
+    woods.visit(:player, :fig, :drink, tick_at(:player, day, 15))
+  }
+
+  expect notes(Notebook.of(woods, :player)).lines()[6]
+    == "  Fig     day 6 15:00      day 4 11:30, day 5 12:30, day 6 13:30"
+}
+
+test "a clue from the day before yesterday names its day" {
+  var woods = Woods.new(Grove { ..even_grove(), ebony_cedar: Flow { rate: 2, capacity: 64 } })
+  woods.visit(:player, :ebony, :dig, tick_at(:player, 1, 11))
+  woods.visit(:rival, :ebony, :drink, tick_at(:rival, 2, 15))
+  woods.visit(:player, :ebony, :drink, tick_at(:player, 4, 7))
+  expect evening(Notebook.of(woods, :player), 4) == """
+    How day 4 went:
+      07:00  Ebony   Only 62 of 64 drops! The rival drank at 15:30 on day 2.
+    """
+}
+
+test "every time that the rival could come is dated rightly, from any later day" {
+  for day in 1..=8 {
+    for hour in 7..=17 {
+      then = tick_at(:rival, day, hour)
+      time = "{hour.zero_pad(2)}:30"
+      expect date(then) == "day {day} {time}"
+
+      for today in day..=8 {
+        suffix = if today == day {
+          ""
+        } else if today == day + 1 {
+          " yesterday"
+        } else {
+          " on day {day}"
+        }
+
+        for now in tick_at(:player, today, 7)..=tick_at(:player, today, 17) {
+          if now > then { expect moment(then, now) == "at {time}{suffix}" }
+        }
+      }
+    }
+  }
+}
