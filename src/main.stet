@@ -10,6 +10,9 @@ data Options {
 
 Options is cli.Cli { seed as "--seed NUMBER" }
 
+// The replay is the only way for this module to see the rival's route, and no move follows it.
+claim before Session.reply(_, _, _) { not Session.closing called }
+
 // The end of the input ends the duel, as `quit` does.
 fn play(seed: u32) {
   var session = Session.new(seed), input = io.stdin()

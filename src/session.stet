@@ -21,7 +21,7 @@ pub fn Session.today(self) -> Day? {
   if @has_quit { none } else { @duel.today() }
 }
 
-pub fn Session.opening(self) -> Text {
+pub fn Session.opening(self) -> Text uses nothing {
   paragraphs([
     "WHO DRANK MY SAP",
     screens.help(),
@@ -30,7 +30,8 @@ pub fn Session.opening(self) -> Text {
   ])
 }
 
-pub fn Session.reply(edit self, day: Day, line: Str) -> Text {
+// It uses no port, so that its result, which `keeps_rival_hidden` covers, is all that it can tell.
+pub fn Session.reply(edit self, day: Day, line: Str) -> Text uses nothing {
   answer = @answer(day, line)
   paragraphs([answer, if @today() is none { "" } else { screens.prompt(@plan) }])
 }
@@ -63,6 +64,31 @@ fn Session.go(edit self, day: Day) -> Text {
   evening = screens.evening(notebook, day)
   tomorrow = @duel.today() else return evening
   "{evening}\n\n{screens.morning(notebook, tomorrow)}"
+}
+
+// The player learns about the rival only from holes that it visits. Two duels that look alike give
+// the same reply to any line on any day, and still look alike, unless the player's own visits go
+// differently. They may have any seeds, and the rival may have gone anywhere. Only the proof runs
+// this.
+pub fn keeps_rival_hidden(take a: Session, take b: Session, day: Day, line: Str) -> Bool
+    fails nothing {
+  claim result
+
+  if not a.looks_like(b) { return true }
+  if a.opening() != b.opening() or a.today() != b.today() { return false }
+
+  one = a.reply(day, line)
+  other = b.reply(day, line)
+  if a.duel.notebook(:player) != b.duel.notebook(:player) { return true }
+  one == other and a.looks_like(b)
+}
+
+// Compares all that the player is meant to know.
+fn Session.looks_like(self, other: Session) -> Bool {
+  @duel.notebook(:player) == other.duel.notebook(:player)
+    and @duel.days_played == other.duel.days_played
+    and @plan == other.plan
+    and @has_quit == other.has_quit
 }
 
 pub fn Session.closing(self) -> Text { paragraphs([replay(@duel)]) }

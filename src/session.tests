@@ -22,7 +22,7 @@ test "a line that isn't a new plan keeps the plan and the day" {
 // The two rivals have different whims, so they take different routes through the same grove.
 test "the player is told nothing about where the rival went, but by meals" (
   seeds: (u32, u32),
-  days: [List<Wish>; 3],
+  days: [List<Wish>; 8],
 ) {
   var one = Session { duel: Duel.new(even_grove(), seeds.0) }
   var other = Session { duel: Duel.new(even_grove(), seeds.1) }
