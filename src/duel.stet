@@ -2,7 +2,7 @@
 import ./circuit { Circuit, Stop }
 import ./clock { Day, last_day, sap_tick }
 import ./grove { Grove, Marmoset }
-import ./notebook { Notebook, visits_by }
+import ./notebook { Notebook, drops_in, visits_by }
 import ./rival
 import ./woods { Visit, Woods }
 
@@ -24,7 +24,7 @@ pub fn Duel.notebook(self, who: Marmoset) -> Notebook { Notebook.of(@woods, who)
 
 // Returns whoever has drunk more, or none for a draw.
 pub fn Duel.leader(self) -> Marmoset? {
-  spec lead = drops_of(@woods.visits, :player) - drops_of(@woods.visits, :rival)
+  spec lead = lead_in(@woods.visits)
   claim (result == :player) == (lead > 0) and (result == :rival) == (lead < 0)
 
   mine = @notebook(:player).total()
@@ -32,8 +32,9 @@ pub fn Duel.leader(self) -> Marmoset? {
   if mine > theirs { :player } else if theirs > mine { :rival } else { none }
 }
 
-spec fn drops_of(visits: [Visit], who: Marmoset) -> Int {
-  visits_by(visits, who).sum(visit => Int(visit.drops()))
+// Returns how many more drops the player has drunk than the rival.
+pub spec fn lead_in(visits: [Visit]) -> Int {
+  drops_in(visits_by(visits, :player)) - drops_in(visits_by(visits, :rival))
 }
 
 fn Duel.rival_circuit(self, day: Day) -> Circuit { rival.plan(@notebook(:rival), day, @seed) }

@@ -21,7 +21,15 @@ pub spec fn visits_by(visits: [Visit], who: Marmoset) -> [Visit] {
   visits.filter(visit => visit.who == who)
 }
 
-pub fn Notebook.total(self) -> Int { @visits.sum(visit => Int(visit.drops())) }
+pub fn Notebook.total(self) -> Int {
+  claim result == drops_in(@visits)
+
+  @visits.sum(visit => Int(visit.drops()))
+}
+
+pub spec fn drops_in(visits: [Visit]) -> Int {
+  visits.sum(visit => if visit.found is :sap(drops) { Int(drops) } else { 0 })
+}
 
 pub fn Notebook.last_emptied(self, tree: Tree) -> Tick? { last_emptied(@visits, tree) }
 

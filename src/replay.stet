@@ -1,7 +1,7 @@
 // The final replay, which exposes both routes on one timeline.
 import ./circuit { Action, dawn, dusk }
 import ./clock { Day, day_of, last_day, tick_at }
-import ./duel { Duel }
+import ./duel { Duel, lead_in }
 import ./grove { Marmoset }
 import ./notebook { Notebook }
 import ./screens { drops }
@@ -82,7 +82,23 @@ fn is_just_ahead(woods: Woods, visit: Visit) -> Bool {
 }
 
 fn verdict(duel: Duel) -> Text {
-  outcome = match (duel.leader(), duel.days_played == last_day) {
+  """
+    You {record(duel.woods, :player)}.
+    The rival {record(duel.woods, :rival)}.
+    {outcome(duel)}
+    To play this grove again, use --seed {duel.seed}.
+    """
+}
+
+fn outcome(duel: Duel) -> Text {
+  // Whoever drank more wins, equal scores are a draw, and a duel that's left early has no winner.
+  spec lead = lead_in(duel.woods.visits)
+  spec is_finished = duel.days_played == 8
+  claim result.starts_with("You win") == (is_finished and lead > 0)
+  claim result.starts_with("The rival wins") == (is_finished and lead < 0)
+  claim result.starts_with("It's a draw") == (is_finished and lead == 0)
+
+  match (duel.leader(), duel.days_played == last_day) {
     (some(:player), true) => "You win! The rival is left wondering who drank its sap."
     (some(:rival), true) => "The rival wins. Now you know who drank your sap."
     (none, true) => "It's a draw."
@@ -90,13 +106,6 @@ fn verdict(duel: Duel) -> Text {
     (some(:rival), false) => "You leave early, with the rival ahead."
     (none, false) => "You leave early, with the scores level."
   }
-
-  """
-    You {record(duel.woods, :player)}.
-    The rival {record(duel.woods, :rival)}.
-    {outcome}
-    To play this grove again, use --seed {duel.seed}.
-    """
 }
 
 fn record(woods: Woods, who: Marmoset) -> Text {

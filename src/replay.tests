@@ -1,6 +1,6 @@
 import random
 import ./circuit { Circuit }
-import ./grove { Grove }
+import ./grove { Flow, Grove }
 import ./helpers { Wish, circuit_from, even_grove }
 import ./rival
 
@@ -76,4 +76,28 @@ test "the verdict goes to whoever drank more" {
   }
 
   expect winners.size == 2
+}
+
+test "equal scores are a draw" {
+  dry = Flow { rate: 1, capacity: 0 }
+  var duel = Duel.new(Grove { acacia_guava: dry, ebony_cedar: dry, balsa_fig: dry, dragon: dry }, 7)
+  for _ in 0..7 { duel.play_day(Circuit.new(:player)) }
+  expect verdict(duel).contains("You leave early, with the scores level.")
+
+  duel.play_day(Circuit.new(:player))
+  expect verdict(duel) == """
+    You drank 0 drops, and came just ahead 0 times.
+    The rival drank 0 drops, and came just ahead 0 times.
+    It's a draw.
+    To play this grove again, use --seed 7.
+    """
+}
+
+test "a player who leaves while ahead doesn't win" {
+  var duel = Duel.new(even_grove(), 7), circuit = Circuit.new(:player)
+  circuit.add(:acacia, :dig, 7)
+  circuit.add(:acacia, :drink, 16)
+  duel.play_day(circuit)
+  expect verdict(duel).starts_with("You drank 50 drops")
+  expect verdict(duel).contains("You leave early, while you're ahead.")
 }

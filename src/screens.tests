@@ -165,3 +165,7 @@ test "every time that the rival could come is dated rightly, from any later day"
     }
   }
 }
+
+test "the morning's heading has the drops that the player has drunk" {
+  expect morning(eventful_notebook(), 3).lines()[0] == "=== Day 3 of 8. You've drunk 230 drops. ==="
+}

@@ -33,7 +33,7 @@ pub type Woods { pub readonly grove: Grove, pub readonly visits: List<Visit> }
   claim every tree: Tree { drunk(@visits, tree) <= given(@grove, @visits, tree) }
 
 pub spec fn drunk(visits: [Visit], tree: Tree) -> Int {
-  visits.sum(visit => if visit.tree == tree { visit.drops() } else { 0 })
+  visits.sum(visit => if visit.tree == tree and visit.found is :sap(drops) { drops } else { 0 })
 }
 
 // Returns what the tree gave from when its hole was dug until it was last emptied.
