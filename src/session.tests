@@ -1,4 +1,6 @@
 import ./helpers { Wish, circuit_from, even_grove }
+import ./referee { Referee }
+import ./rival
 
 fn Session.type_line(edit self, line: Str) -> Text {
   @reply(@today() else panic("the duel is over"), line)
@@ -34,4 +36,46 @@ test "the player is told nothing about where the rival went, but by meals" (
       expect replies.0 == replies.1
     }
   }
+}
+
+// Plays all eight days, and compares the whole of each reply to `go` with the referee's.
+fn check_duel(seed: u32, player: fn(Duel, Day) -> Circuit) {
+  var session = Session.new(seed)
+  map = screens.map(session.duel.woods.grove)
+  var referee = Referee.new(session.duel.woods.grove)
+  for day in 1..=8 {
+    mine = player(session.duel, day)
+    theirs = rival.plan(session.duel.notebook(:rival), day, seed)
+    timetable = session.type_line(screens.typed_form(mine))
+    promises = timetable.lines().filter(line => line.contains("expect")).map(line => copy line)
+    expect promises == referee.promises(mine.stops)
+    expect session.type_line("notes").starts_with("\n{referee.notes()}\n\nYour plan: ")
+
+    var screen: List<Text> = [referee.play(mine.stops, theirs.stops)]
+    if day < 8 {
+      screen.extend([referee.heading(), map])
+      if referee.has_notes() { screen.push(referee.notes()) }
+      drinks = mine.stops.map(stop => "{stop.tree.name} at {stop.start}").join(", ")
+      screen.push(
+        "Your plan: {if drinks == "" { "rest" } else { drinks }}\nType go, or another circuit."
+      )
+    }
+
+    expect session.type_line("go") == "\n" + screen.join("\n\n")
+  }
+
+  expect session.today() is none
+}
+
+test "any player is told just what the referee saw" (seed: u32, days: [List<Wish>; 8]) {
+  set_time_limit(120s)
+  check_duel(seed, (_, day) => circuit_from(:player, days[day - 1]))
+}
+
+// Generated circuits seldom win, or meet the rival at one tree day after day.
+test "a skilled player is told just what the referee saw" {
+  check_duel(
+    u32(each(0..10)),
+    (duel, day) => rival.plan(duel.notebook(:player), day, duel.seed + 100),
+  )
 }

@@ -1,0 +1,149 @@
+// A plain model of what the player should be told. It lets the sap drip in, half an hour at a time,
+// and watches the rival directly, where the game has to work that out from the size of a meal.
+import ./circuit { Stop }
+import ./grove { Flow, Grove, Tree }
+
+// Half hours count from midnight, so 06:00 is 12.
+data Time { day: Int, half_hour: Int }
+
+fn Time.clock(self) -> Text {
+  "{(@half_hour / 2).zero_pad(2)}:{if @half_hour % 2 == 0 { "00" } else { "30" }}"
+}
+
+fn Time.date(self) -> Text { "day {@day} {@clock()}" }
+
+fn Time.seen_from(self, today: Int) -> Text {
+  if @day == today { return "at {@clock()}" }
+  if @day == today - 1 { "at {@clock()} yesterday" } else { "at {@clock()} on day {@day}" }
+}
+
+data Spot {
+  flow: Flow,
+  level: Int? = none,  // This is none until there's a hole.
+  // This is the level if the rival never came, once the player knows the hole.
+  believed: Int? = none,
+  robbed: Time? = none,  // The rival's latest visit, if the player hasn't been back since.
+  last_visit: Text = "never",
+  sightings: List<Text> = [],
+}
+
+fn Spot.drip(edit self) {
+  @level = @level.map(level => min(level + @flow.rate, @flow.capacity))
+  @believed = @believed.map(level => min(level + @flow.rate, @flow.capacity))
+}
+
+fn Spot.rival_comes(edit self, stop: Stop, now: Time) {
+  if @level is none and stop.action is :drink { return }
+  @level = 0
+  @robbed = now
+}
+
+// Returns what the player is told.
+fn Spot.player_comes(edit self, stop: Stop, now: Time) -> Text {
+  if @level is none and stop.action is :drink {
+    @last_visit = "{now.date()}, no hole"
+    return "No hole."
+  }
+
+  told = @describe(now.day)
+  if @robbed is some(then) and @level != Int(@flow.capacity) { @sightings.push(then.date()) }
+  @level = 0
+  @believed = 0
+  @robbed = none
+  @last_visit = now.date()
+  told
+}
+
+fn Spot.describe(self, today: Int) -> Text {
+  level = @level else return "Your hole is dug, and begins to fill."
+  if level == @flow.capacity {
+    if @believed is none {
+      return "The rival has dug here! {drops(level)}, a full hole."
+    }
+
+    return "{drops(level)}. It's full, so no telling who came."
+  }
+
+  then = @robbed else return "{drops(level)}, untouched since your last visit."
+  match @believed {
+    some(hoped) => "Only {level} of {hoped} drops! The rival drank {then.seen_from(today)}."
+    none => "The rival's hole! {drops(level)}, so it was here {then.seen_from(today)}."
+  }
+}
+
+pub type Referee { spots: List<Spot>, day: Int = 1, score: Int = 0 }
+
+pub fn Referee.new(grove: Grove) -> Referee {
+  Referee { spots: Tree.all.map(tree => Spot { flow: grove.flow(tree) }) }
+}
+
+// Plays a day, and returns the evening's report.
+pub fn Referee.play(edit self, mine: [Stop], theirs: [Stop]) -> Text {
+  var report = "How day {@day} went:"
+  for half_hour in 12..36 {
+    now = Time { day: @day, half_hour }
+    for stop in mine.filter(stop => half_hour == 2 * sap_hour(stop)) {
+      edit spot = @spots[Int(stop.tree)]
+      @score += spot.level else 0
+      report.add("\n  {now.clock()}  {stop.tree.title.pad_end(6)}  {spot.player_comes(stop, now)}")
+    }
+
+    for stop in theirs.filter(stop => half_hour == 2 * sap_hour(stop) + 1) {
+      @spots[Int(stop.tree)].rival_comes(stop, now)
+    }
+
+    for edit spot in @spots { spot.drip() }
+  }
+
+  @day += 1
+  if mine.is_empty() { "You doze in your nest all day." } else { report }
+}
+
+// Returns the meals that a plan's timetable should promise, in order.
+pub fn Referee.promises(self, mine: [Stop]) -> List<Text> {
+  var spots = copy @spots, promises = List<Text>()
+  for hour in 6..18 {
+    for stop in mine.filter(stop => hour == sap_hour(stop)) {
+      edit spot = spots[Int(stop.tree)]
+      if stop.action is :drink {
+        level = spot.believed else continue
+        promises.push(
+          "  {hour.zero_pad(2)}:00  {stop.tree.title.pad_end(6)}  expect {drops(level)}"
+        )
+      }
+
+      spot.believed = 0
+    }
+
+    for edit spot in spots {
+      spot.drip()
+      spot.drip()
+    }
+  }
+
+  promises
+}
+
+pub fn Referee.heading(self) -> Text { "=== Day {@day} of 8. You've drunk {drops(@score)}. ===" }
+
+pub fn Referee.has_notes(self) -> Bool { @spots.any(spot => spot.last_visit != "never") }
+
+pub fn Referee.notes(self) -> Text {
+  width = if @spots.any(spot => spot.last_visit.ends_with("no hole")) { 22 } else { 17 }
+  var notes = "  Tree    {"Your last visit".pad_end(width)}The rival's latest known visits"
+  for tree in Tree.all {
+    spot = @spots[Int(tree)]
+    latest = spot.sightings[max(spot.sightings.size - 3, 0)..].join(", ")
+    notes.add("\n  {tree.title.pad_end(8)}{spot.last_visit.pad_end(width)}{latest}".trim_end())
+  }
+
+  notes
+}
+
+fn sap_hour(stop: Stop) -> Int {
+  if stop.action is :dig { stop.start + 4 } else { stop.start }
+}
+
+fn drops(count: Int) -> Text {
+  if count == 1 { "1 drop" } else { "{count.with_commas()} drops" }
+}
