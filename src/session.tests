@@ -30,7 +30,7 @@ test "the player is told nothing about where the rival went, but by meals" (
   var other = Session { duel: Duel.new(even_grove(), seeds.1) }
   for wishes in days {
     plan = screens.typed_form(circuit_from(:player, wishes))
-    for line in [plan, "map", "go", "notes"] {
+    for line in [plan, "map", "notes", "go"] {
       replies = (one.type_line(line), other.type_line(line))
       if one.duel.notebook(:player) != other.duel.notebook(:player) { return }
       expect replies.0 == replies.1
