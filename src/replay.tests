@@ -4,40 +4,90 @@ import ./grove { Flow, Grove }
 import ./helpers { Wish, circuit_from, even_grove }
 import ./rival
 
-// Reads a row of the replay as a person would: each stop's half hour by the ruler, its tree's
-// letter, whether it's a dig, and its drops.
-fn read_row(row: Str) -> List<(Int, Text, Bool, Int)> {
-  var stops = List<(Int, Text, Bool, Int)>()
+// What the replay says of one stop. `half_hour` is when it starts, counting from 06:00.
+data Entry { half_hour: Int, letter: Text, is_dig: Bool, found: Text, mark: Text }
+
+// Reads a row of the replay as a person would.
+fn read_row(row: Str) -> List<Entry> {
+  var entries = List<Entry>()
   for column, letter in row.bytes {
     if column < 12 or letter is not 'A'..='G' { continue }
     (word, _) = row[column..].cut(' ')
-    digits = word.bytes.filter(byte => byte.is_digit())
-    stops.push((2 + (column - 12) / 3, word[..1], word.contains("dig"), digits.to_int() else 0))
+    ending = word[1..].replace("dig", "").replace("~", "")
+    found = ending.trim_suffix("!").trim_suffix("*")
+    entries.push(Entry {
+      half_hour: 2 + (column - 12) / 3,
+      letter: word[..1],
+      is_dig: word.contains("dig"),
+      found,
+      mark: ending[found.size..],
+    })
   }
 
-  stops
+  entries
 }
 
-test "the replay shows every stop of both routes" (seed: u32, days: [List<Wish>; 8]) {
-  var rng = random.new(seed)
-  var duel = Duel.new(Grove.grow(edit rng), seed)
-  for wishes in days { duel.play_day(circuit_from(:player, wishes)) }
+// Works out the marks from whoever came to the tree next, without reading any clues.
+fn true_entry(woods: Woods, visit: Visit) -> Entry {
+  var mark = ""
+  next = woods.visits.first_where(later => later.tree == visit.tree and later.at > visit.at)
+  if next is some(other) and other.who != visit.who and visit.found is not :no_hole {
+    if other.drops() < woods.grove.flow(visit.tree).capacity { mark = "*" }
+    if other.at == visit.at + 1 and visit.drops() > 0 { mark = "!" }
+  }
 
+  is_dig = visit.action is :dig
+  Entry {
+    half_hour: visit.at % 24 - (if is_dig { 8 } else { 0 }),
+    letter: visit.tree.name[..1].upper_ascii(),
+    is_dig,
+    found: match visit.found {
+      :no_hole => "-"
+      :new_hole => ""
+      :sap(amount) => "{amount}"
+    },
+    mark,
+  }
+}
+
+fn check_replay(duel: Duel) {
   text = replay(duel)
   lines = text.lines()
   expect lines.all(line => line.size <= 80)
-  for day in 0..8 {
-    for who in Marmoset.all {
-      visits = duel.woods.visits.filter(visit => visit.who == who and visit.at / 24 == day)
-      row = lines[3 + 3 * day + Int(who)]
-      expect read_row(row) == visits.map(visit => {
-        is_dig = visit.action is :dig
-        start = visit.at % 24 - (if is_dig { 8 } else { 0 })
-        (start, visit.tree.name[..1].upper_ascii(), is_dig, Int(visit.drops()))
-      })
+  expect lines.count(line => line.starts_with("Day ")) == duel.days_played
 
-      expect row.ends_with(" {visits.sum(visit => Int(visit.drops()))}")
+  // The ruler has each hour above the column where `read_row` takes it to be.
+  for hour in 7..=16 {
+    expect lines[2][12 + 6 * (hour - 7)..].starts_with("{hour.zero_pad(2)}h")
+  }
+
+  for who in Marmoset.all {
+    var total = 0, ambushes = 0
+    for day in 0..duel.days_played {
+      visits = duel.woods.visits.filter(visit => visit.who == who and visit.at / 24 == day)
+      entries = visits.map(visit => true_entry(duel.woods, visit))
+      drunk = visits.sum(visit => Int(visit.drops()))
+
+      row = lines[3 + 3 * day + Int(who)]
+      expect row[..12].trim() == if who is :player { "Day {day + 1} you" } else { "rival" }
+      expect read_row(row) == entries
+      expect row.ends_with(" {drunk}")
+      total += drunk
+      ambushes += entries.count(entry => entry.mark == "!")
     }
+
+    name = if who is :player { "You" } else { "The rival" }
+    expect text.contains("\n{name} drank {drops(total)}, and came just ahead {ambushes} time")
+  }
+}
+
+test "the replay shows every stop of both routes" (seed: u32, days: [List<Wish>; 8]) {
+  set_time_limit(120s)
+  var rng = random.new(seed)
+  var duel = Duel.new(Grove.grow(edit rng), seed)
+  for wishes in days {
+    duel.play_day(circuit_from(:player, wishes))
+    check_replay(duel)
   }
 }
 
@@ -69,6 +119,7 @@ test "the verdict goes to whoever drank more" {
       duel.play_day(rival.plan(duel.notebook(:player), day, u32(seed + 100)))
     }
 
+    check_replay(duel)
     lead = duel.notebook(:player).total() - duel.notebook(:rival).total()
     expect verdict(duel).contains("You win!") == (lead > 0)
     expect verdict(duel).contains("The rival wins.") == (lead < 0)
