@@ -41,6 +41,21 @@ pub spec fn fits_in_day(who: Marmoset, stops: [Stop]) -> Bool {
 pub type Circuit { pub readonly who: Marmoset, pub readonly stops: List<Stop> }
   claim fits_in_day(@who, @stops)
 
+// No marmoset is at a tree in the day's first hour or its last, or busy with two stops at once.
+// This has its own numbers, since `fits_in_day` shares the code's.
+pub proof fn is_never_overbooked(circuit: Circuit) {
+  spec stops = circuit.stops
+  claim every stop in stops { 7 <= stop.start and finish(stop) <= 17 }
+  claim every at in 1..stops.size {
+    finish(stops[at - 1]) + (if stops[at - 1].tree == stops[at].tree { 0 } else { 1 })
+      <= stops[at].start
+  }
+}
+
+spec fn finish(stop: Stop) -> Int {
+  stop.start + (if stop.action is :dig { 4 } else { 1 })
+}
+
 pub type Misfit =
   | too_early(tree: Tree, earliest: Int)  // The marmoset can't be at the tree so soon.
   | too_late(tree: Tree, home_at: Int)    // After this stop, it would get home after dusk.
@@ -83,5 +98,10 @@ pub fn Circuit.add(edit self, tree: Tree, action: Action, start: Int) {
 
 // Returns the same circuit for another day, with a drink in place of each dig.
 pub fn Circuit.repeated(self) -> Circuit {
+  claim result.who == @who and result.stops.size == @stops.size
+  claim every at, stop in result.stops {
+    stop.action is :drink and stop.tree == @stops[at].tree and stop.start == @stops[at].start
+  }
+
   Circuit { who: @who, stops: @stops.map(stop => Stop { ..stop, action: :drink }) }
 }
