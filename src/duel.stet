@@ -51,7 +51,13 @@ pub proof fn rival_knows_only_its_own_visits(a: Duel, b: Duel, day: Day) {
 pub fn Duel.play_day(edit self, mine: Circuit) {
   require mine.who == :player and @days_played < last_day
 
+  // The past stays as it was. So do the grove and the seed, which could otherwise carry word of the
+  // player's plan to the rival.
   spec before = old @woods.visits
+  claim @woods.visits.size >= before.size and @woods.visits[..before.size] == before
+  claim @woods.grove == old @woods.grove and @seed == old @seed
+  claim @days_played == old @days_played + 1
+
   claim follows(visits_by(@woods.visits[before.size..], :player), mine.stops, @days_played)
 
   // The rival goes by the plan that it made from its notebook, without seeing the player's.
@@ -113,8 +119,9 @@ fn is_sooner(mine: read Stop?, theirs: read Stop?) -> Bool {
 
 spec fn follows(visits: [Visit], stops: [Stop], day: Int) -> Bool {
   visits.size == stops.size and every at, visit in visits {
+    hour = stops[at].start + (if stops[at].action is :dig { 4 } else { 0 })
     visit.tree == stops[at].tree
       and visit.action == stops[at].action
-      and visit.at == 24 * (day - 1) + 2 * (stops[at].reaches_sap() - 6) + Int(visit.who)
+      and visit.at == 24 * (day - 1) + 2 * (hour - 6) + Int(visit.who)
   }
 }
