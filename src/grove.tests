@@ -17,3 +17,20 @@ fn prospects(grove: Grove, who: Marmoset) -> List<(Int, Int, Int)> {
     })
     .sorted()
 }
+
+test "travel takes an hour for each branch between any two places" {
+  places = Tree.all.map(tree => tree.place) + Marmoset.all.map(who => who.nest)
+
+  // These were counted on the map: Acacia to Guava, the player's nest, and the rival's.
+  expect places.map(from => places.map(to => "{travel_hours(from, to)}").join(" ")) == [
+    "0 1 2 2 2 3 4 1 3",
+    "1 0 1 1 3 2 3 2 2",
+    "2 1 0 2 4 3 2 3 1",
+    "2 1 2 0 2 1 2 1 1",
+    "2 3 4 2 0 1 2 1 3",
+    "3 2 3 1 1 0 1 2 2",
+    "4 3 2 2 2 1 0 3 1",
+    "1 2 3 1 1 2 3 0 2",
+    "3 2 1 1 3 2 1 2 0",
+  ]
+}

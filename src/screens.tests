@@ -169,3 +169,18 @@ test "every time that the rival could come is dated rightly, from any later day"
 test "the morning's heading has the drops that the player has drunk" {
   expect morning(eventful_notebook(), 3).lines()[0] == "=== Day 3 of 8. You've drunk 230 drops. ==="
 }
+
+test "a timetable warns of a needless dig, and ends when the player gets home" {
+  var circuit = Circuit.new(:player)
+  circuit.add(:acacia, :dig, 8)
+  expect timetable(eventful_notebook(), 3, circuit) == """
+      08:00  Acacia  dig until 12:00, though there's a hole already
+      13:00  home
+    """
+}
+
+test "the help gives the hours that a circuit has to fit" {
+  expect help().contains("from your nest at 06:00 and home by 18:00.")
+  expect help()
+    .contains("A branch takes 1 hour, a drink 1 hour, and digging a tree's hole 4 hours.")
+}
