@@ -37,6 +37,10 @@ pub fn Session.reply(edit self, day: Day, line: Str) -> Text uses nothing {
 }
 
 fn Session.answer(edit self, day: Day, line: Str) -> Text {
+  // A line that's refused changes nothing, and only `go` moves the duel on.
+  claim commands.parse(line) returns _ or identical(self, old self)
+  claim commands.parse(line) returns :go or identical(@duel, old @duel)
+
   command = commands.parse(line) catch mistake { return mistake.message() }
   match command {
     :plan(circuit) => {

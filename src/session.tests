@@ -79,3 +79,10 @@ test "a skilled player is told just what the referee saw" {
     (duel, day) => rival.plan(duel.notebook(:player), day, duel.seed + 100),
   )
 }
+
+test "the opening and the map command show the duel's own grove" (seed: u32) {
+  var session = Session.new(seed)
+  map = screens.map(session.duel.woods.grove)
+  expect session.opening().contains("=== Day 1 of 8. You've drunk 0 drops. ===\n\n{map}\n\n")
+  expect session.type_line("map") == "\n{map}\n\nType a circuit, such as: dig acacia, dig balsa"
+}
