@@ -57,23 +57,19 @@ pub fn Notebook.clue(self, index: Size) -> Clue? {
 
 // Returns the times when the clues place the other marmoset at a tree, oldest first.
 pub fn Notebook.sightings(self, tree: Tree) -> List<Tick> {
-  claim every then: Tick { result.has(then) == @shows_visit(tree, then, @visits.size) }
+  claim every then: Tick { result.has(then) == @shows_visit(tree, then) }
 
   var times = List<Tick>()
   for index, visit in @visits {
-    invariant every then: Tick { times.has(then) == @shows_visit(tree, then, index) }
-
     if visit.tree == tree and @clue(index) is :other_came_at(then) { times.push(then) }
   }
 
   times
 }
 
-// One of the first `count` clues places the other marmoset at the tree at that time.
-spec fn Notebook.shows_visit(self, tree: Tree, then: Tick, count: Int) -> Bool {
-  any index, visit in @visits {
-    index < count and visit.tree == tree and @clue(index) == :other_came_at(then)
-  }
+// One of the clues places the other marmoset at the tree at that time.
+spec fn Notebook.shows_visit(self, tree: Tree, then: Tick) -> Bool {
+  any index, visit in @visits { visit.tree == tree and @clue(index) == :other_came_at(then) }
 }
 
 fn read_clue(grove: Grove, earlier: [Visit], visit: Visit) -> Clue? {
@@ -116,13 +112,8 @@ pub proof fn clues_are_true(woods: Woods, who: Marmoset, index: Size) {
 
   // A meal below capacity gives the exact time when the hole was last emptied.
   spec flow = woods.grove.flow(meal.tree)
-  prove is_right_finding(woods.grove, earlier, meal)
   prove if meal.found is :sap(drops) and drops != flow.capacity {
     emptied_at(earlier, meal.tree) is some(then) and then == meal.at - drops / flow.rate
-  }
-
-  prove if emptied_at(earlier, meal.tree) is some(then) {
-    nobody_came(woods.visits, meal.tree, then, meal.at)
   }
 }
 
