@@ -16,7 +16,8 @@
    home.
 4. The rival learns about me only from holes that it actually visits.
 5. Until the duel ends, I learn about the rival only from holes that I actually visit.
-6. A clue never lies: if my notes say when the rival was at a hole, it was there then.
+6. A clue never lies: if my notes say when the rival was at a hole, it was there then, and if a hole
+   is called untouched, the rival hasn't been there since I was. No meal goes without its clue.
 7. The final replay shows both routes as they happened, and whoever drank more wins.
 
 ## Other rules
@@ -26,6 +27,7 @@
   at a tree that has a hole still takes four, and ends with a drink.
 - A full hole doesn't tell when it was last emptied.
 - A clue doesn't tell a drink from the end of a dig, and only dates the latest visit.
+- The notes keep the rival's three latest known visits to each tree, oldest first.
 - Both marmosets know every tree's rate and capacity from the start. The grove looks the same from
   either nest.
 - The rival's score is hidden until the replay. Equal scores are a draw, and a duel that's left early

@@ -33,24 +33,42 @@ The replay shows the rival coming just ahead (`!`) at Balsa, Dragon and Fig on t
           rival          B50!        D90!        F100!             B65          305
 
 ## What's proved
-- A meal is exactly what the hole's rate has gathered since it was dug or last drunk, up to its
-  capacity (src/woods.stet).
-- No drop is drunk twice: the meals from a hole never add up to more than its tree has given since
-  it was dug (src/woods.stet).
-- Every circuit, yours or the rival's, fits within that marmoset's day, and a stop is refused only if
-  it wouldn't fit (src/circuit.stet). Each marmoset makes just the stops that it planned, at just
-  those times (src/duel.stet). How long a branch, a drink and a dig take is only tested.
-- The rival's plan depends only on the grove, the seed, the day and its own visits (src/duel.stet).
-- When a clue says that the other marmoset was at a hole at some time, it was (src/notebook.stet).
-  Putting clues into words is only tested.
-- The leader is whoever has drunk more (src/duel.stet). Announcing the winner is only tested.
+- **Sap** (src/woods.stet). A meal is exactly what the hole's rate has gathered since it was dug or
+  last drunk, up to its capacity. The hourly rate that's worked out for the map is the true one.
+  Drawing the map is only tested.
+- **No drop is drunk twice** (src/woods.stet). The meals from a hole never add up to more than its
+  tree has given since it was dug.
+- **Circuits** (src/circuit.stet, src/duel.stet). Every circuit, yours or the rival's, fits within
+  that marmoset's day, no two of its stops overlap, and a stop is refused only if it wouldn't fit.
+  Each marmoset makes just the stops that it planned, at just those times, and a later day never
+  changes an earlier one. How long a branch and a drink take is only tested.
+- **Your plan** (src/session.stet, src/circuit.stet). A refused line changes nothing, and only `go`
+  moves the duel on. A circuit that's repeated keeps its trees and hours. Reading your line, and
+  following the plan that you typed, are only tested.
+- **What the rival knows** (src/duel.stet). Its plan depends only on the grove, the seed, the day and
+  its own visits, and no day's play changes the grove or the seed.
+- **What you know** (src/session.stet, src/main.stet). On any day, the reply to any line is the same
+  wherever the rival has gone, as long as your own visits found the same. No move follows the replay.
+  That the program prints nothing but the opening, those replies and the replay is only tested. How
+  long a reply takes isn't checked at all.
+- **Clues** (src/notebook.stet). Every meal gives a clue, and it's true. "Full" means that the hole
+  was full. "Untouched" means that nobody came since your last visit. Otherwise the clue has the time
+  of the other marmoset's latest visit, which came after your last. The visits that are found for
+  the notes are just those. Putting clues and dates into words, and keeping the latest three, are
+  only tested.
+- **The winner** (src/duel.stet, src/replay.stet). The line that names a winner names whoever drank
+  more, or a draw for equal scores, and does so exactly when all eight days were played. Putting that
+  line in the replay, and printing the scores, are only tested.
+
+The proofs cover the calls that return. Nothing proves that the game can't panic. That visits happen
+in order of time is checked on every call.
 
 ## What's only tested
 - The meals of whole duels match a model in which the sap drips in, half an hour at a time.
-- Until the replay, nothing on your screen depends on the rival's route, apart from what you find at
-  the trees that you visit.
-- The replay shows every stop of both routes.
+- For all eight days, each evening's clues, each morning's score and notes, and the meals that a
+  timetable expects are word for word those of a referee who sees both routes (src/referee.tests).
+- The map draws each tree where it is, with the rate and the capacity that its hole really has.
+- The replay shows every stop of both routes, with its time, its meal and its mark, and the totals.
+- The program prints just the opening, the replies and the replay, and its seed repeats the duel.
 - The rival learns a fixed round and beats it, and a player who reads clues as well as it does can win.
 - Typed lines are read as described, and junk is refused without a crash.
-
-That visits happen in order of time is checked on every call. Nothing proves that the game can't panic.
