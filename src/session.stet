@@ -32,15 +32,15 @@ pub fn Session.opening(self) -> Text uses nothing {
 
 // It uses no port, so that its result, which `keeps_rival_hidden` covers, is all that it can tell.
 pub fn Session.reply(edit self, day: Day, line: Str) -> Text uses nothing {
+  // A line that's refused changes nothing, and only `go` moves the duel on.
+  claim commands.parse(line) returns _ or identical(self, old self)
+  claim commands.parse(line) returns :go or identical(@duel, old @duel)
+
   answer = @answer(day, line)
   paragraphs([answer, if @today() is none { "" } else { screens.prompt(@plan) }])
 }
 
 fn Session.answer(edit self, day: Day, line: Str) -> Text {
-  // A line that's refused changes nothing, and only `go` moves the duel on.
-  claim commands.parse(line) returns _ or identical(self, old self)
-  claim commands.parse(line) returns :go or identical(@duel, old @duel)
-
   command = commands.parse(line) catch mistake { return mistake.message() }
   match command {
     :plan(circuit) => {

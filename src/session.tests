@@ -17,7 +17,8 @@ test "go needs a plan, and then repeats it with drinks for digs" {
 test "a line that isn't a new plan keeps the plan and the day" {
   var session = Session.new(1)
   _ = session.type_line("dig fig")
-  reply = session.type_line(each("", "map", "notes", "help", "oak", "dig c dig g"))
+  line = each("", "map", "notes", "help", "oak", "dig", "a at", "a at 9:30", "c 7", "dig c dig g")
+  reply = session.type_line(line)
   expect reply.contains("Your plan: dig fig at 8") and session.today() == 1
 }
 
