@@ -36,6 +36,11 @@ pub fn Session.reply(edit self, day: Day, line: Str) -> Text uses nothing {
   claim commands.parse(line) returns _ or identical(self, old self)
   claim commands.parse(line) returns :go or identical(@duel, old @duel)
 
+  // No line changes the past, the grove or the seed, as swapping the duel for another would.
+  spec before = old @duel.woods.visits
+  claim @duel.woods.visits.size >= before.size and @duel.woods.visits[..before.size] == before
+  claim @duel.woods.grove == old @duel.woods.grove and @duel.seed == old @duel.seed
+
   answer = @answer(day, line)
   paragraphs([answer, if @today() is none { "" } else { screens.prompt(@plan) }])
 }
