@@ -17,7 +17,7 @@
 4. The rival learns about me only from holes that it actually visits.
 5. Until the duel ends, I learn about the rival only from holes that I actually visit.
 6. A clue never lies: if my notes say when the rival was at a hole, it was there then, and if a hole
-   is called untouched, the rival hasn't been there since I was. No meal goes without its clue.
+   is called untouched, the rival hasn't emptied it since I did. No meal goes without its clue.
 7. The final replay shows both routes as they happened, and whoever drank more wins.
 
 ## Other rules
@@ -25,6 +25,8 @@
 - A drink empties the hole at the start of its hour. Nobody can leave some sap behind.
 - A circuit can't change during the day. A drink at a tree with no hole still takes its hour. A dig
   at a tree that has a hole still takes four, and ends with a drink.
+- A dig leaves no trace until it ends. I can drink at a tree where the rival is still digging, and
+  find the hole untouched.
 - A full hole doesn't tell when it was last emptied.
 - A clue doesn't tell a drink from the end of a dig, and only dates the latest visit.
 - The notes keep the rival's three latest known visits to each tree, oldest first.

@@ -52,10 +52,11 @@ The replay shows the rival coming just ahead (`!`) at Balsa, Dragon and Fig on t
   That the program prints nothing but the opening, those replies and the replay is only tested. How
   long a reply takes isn't checked at all.
 - **Clues** (src/notebook.stet). Every meal gives a clue, and it's true. "Full" means that the hole
-  was full. "Untouched" means that nobody came since your last visit. Otherwise the clue has the time
-  of the other marmoset's latest visit, which came after your last. The visits that are found for
-  the notes are just those. Putting clues and dates into words, and keeping the latest three, are
-  only tested.
+  was full. "Untouched" means that nobody has emptied it since you did. Otherwise the clue has the
+  time when the other marmoset last emptied it, which was after you did. A dig only counts when it
+  ends, so the rival may be digging at an untouched hole. The visits that are found for the notes
+  are just those that the clues give. Putting clues and dates into words, and keeping the latest
+  three, are only tested.
 - **The winner** (src/duel.stet, src/replay.stet). The line that names a winner names whoever drank
   more, or a draw for equal scores, and does so exactly when all eight days were played. Putting that
   line in the replay, and printing the scores, are only tested.

@@ -27,6 +27,17 @@ test "a full hole hides a robbery" {
   expect Notebook.of(woods, :player).clue(1) == :brimming
 }
 
+test "a dig leaves no trace until it ends" {
+  var woods = Woods.new(even_grove())
+  woods.visit(:player, :fig, :dig, 12)
+  woods.visit(:player, :fig, :drink, 18)
+  woods.visit(:rival, :fig, :dig, 21)  // It has been at the tree since tick 13.
+  woods.visit(:player, :fig, :drink, 26)
+
+  mine = Notebook.of(woods, :player)
+  expect mine.clue(1) == :untouched and mine.clue(2) == :other_came_at(21)
+}
+
 test "sap that's more than a day old still tells who came" {
   slow = Flow { rate: 1, capacity: 32 }
   var woods = Woods.new(Grove { ..even_grove(), balsa_fig: slow })
