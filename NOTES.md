@@ -6,7 +6,11 @@
 - **Who drinks when both arrive at once?** Here they never do. The player moves on the hour and the
   rival on the half hour, so a meal is never split and its size gives an exact time. The
   rival's day is as long as the player's, but runs from 06:30 to 18:30. Being first out favors the
-  player: the rival's own planner wins about three duels in four from the player's nest.
+  player: the rival's own planner wins about four duels in five from the player's nest.
+- **Must the rival's route be secret from a player who cheats?** Here it isn't. One seed, below a
+  million unless it's given, picks both the grove and the rival's whims. Only a handful of those
+  seeds give any one map, so a second copy of the game could foretell the rival's route. A separate,
+  larger seed for the whims would stop that, but `--seed` would then need both to repeat a duel.
 
 ## Rules that must always hold
 1. A hole holds just what its fixed rate has gathered since it was dug or last drunk, up to its

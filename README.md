@@ -46,11 +46,12 @@ The replay shows the rival coming just ahead (`!`) at Balsa, Dragon and Fig on t
   moves the duel on. A circuit that's repeated keeps its trees and hours. Reading your line, and
   following the plan that you typed, are only tested.
 - **What the rival knows** (src/duel.stet). Its plan depends only on the grove, the seed, the day and
-  its own visits, and no day's play changes the grove or the seed.
+  its own visits, and nothing that you type changes the grove or the seed.
 - **What you know** (src/session.stet, src/main.stet). On any day, the reply to any line is the same
   wherever the rival has gone, as long as your own visits found the same. No move follows the replay.
-  That the program prints nothing but the opening, those replies and the replay is only tested. How
-  long a reply takes isn't checked at all.
+  That the program prints nothing but the opening, those replies and the replay is only tested.
+  Two things aren't hidden: the map narrows down the seed that also picks the rival's whims, and the
+  time that `go` takes includes the rival's planning.
 - **Clues** (src/notebook.stet). Every meal gives a clue, and it's true. "Full" means that the hole
   was full. "Untouched" means that nobody has emptied it since you did. Otherwise the clue has the
   time when the other marmoset last emptied it, which was after you did. A dig only counts when it
