@@ -1,16 +1,7 @@
 # Notes
 
 ## Open questions about the spec
-- **Does sap gather at night?** The spec doesn't say. Here it doesn't: 18:00 runs straight on to
-  06:00. A night's sap would fill most holes and wipe out the clues of the day before.
-- **Who drinks when both arrive at once?** Here they never do. The player moves on the hour and the
-  rival on the half hour, so a meal is never split and its size gives an exact time. The
-  rival's day is as long as the player's, but runs from 06:30 to 18:30. Being first out favors the
-  player: the rival's own planner wins about four duels in five from the player's nest.
-- **Must the rival's route be secret from a player who cheats?** Here it isn't. One seed, below a
-  million unless it's given, picks both the grove and the rival's whims. Only a handful of those
-  seeds give any one map, so a second copy of the game could foretell the rival's route. A separate,
-  larger seed for the whims would stop that, but `--seed` would then need both to repeat a duel.
+None.
 
 ## Rules that must always hold
 1. A hole holds just what its fixed rate has gathered since it was dug or last drunk, up to its
@@ -23,8 +14,16 @@
 6. A clue never lies: if my notes say when the rival was at a hole, it was there then, and if a hole
    is called untouched, the rival hasn't emptied it since I did. No meal goes without its clue.
 7. The final replay shows both routes as they happened, and whoever drank more wins.
+8. A tree's chart never lies: the rival drank or ended a dig at every `X` and at no `.`, and neither
+   mark ever changes later.
+9. Charts and warnings tell me only what my own visits and the map show.
+10. `track` and `plan` change neither my plan nor the duel.
 
 ## Other rules
+- No sap gathers at night: 18:00 runs straight on to 06:00.
+- I have the first move. The rival's day is as long as mine, but runs from 06:30 to 18:30, so we never
+  reach a hole together.
+- One seed, below a million unless it's given, picks both the grove and the rival's whims.
 - A tree has at most one hole. It starts empty when the digging ends, never heals and has no owner.
 - A drink empties the hole at the start of its hour. Nobody can leave some sap behind.
 - A circuit can't change during the day. A drink at a tree with no hole still takes its hour. A dig
@@ -40,3 +39,25 @@
   has no winner.
 - The same seed and the same lines give the same duel.
 - A line that's refused leaves the plan as it was.
+
+### Tracking the rival
+Here a visit is a drink from a hole, or the end of a dig, so a look that finds no hole isn't one.
+Recent days are the last three played, or all if there are fewer.
+- In a tree's chart, the first mark that applies wins, and nothing further is deduced:
+  - `X` if one of my meals dates a rival's visit there and then.
+  - `.` while the sap of one of my meals there was gathering. A full hole counts for just the time
+    that it takes to fill.
+  - `.` if I later found no hole there, or later finished digging its new hole.
+  - `.` if the rival couldn't be there by then from its nest, or get home from there by 18:30.
+  - `?` otherwise.
+- In `track` alone, a cell with an `X` on a recent day has the days with `X`, out of the days without
+  `?`. Otherwise it's `.` if any recent day has one, so the rival may have come on another of them.
+- Before any day is played there are no tracks. On any day, `track` refuses more than one word after
+  it, whatever the words are, and then an unknown tree.
+- A timetable takes a tree's recent `X`s as times of today. Under an "expect" line, it warns of the
+  latest time before my stop if a visit then would shrink my meal, and then of one half an hour after
+  my stop. Where several days share a time, it names the latest.
+- A timetable counts the plan's drinks that have the tree and time of one of my visits yesterday,
+  unless there are none. A planned dig never counts, even at a tree that has a hole.
+- The replay counts each marmoset's visits, and those that one of the other's meals dates, in words
+  that never vary. A dig and a drink that starts as it ends are two visits, and one meal dates both.
