@@ -18,6 +18,7 @@ hour, and digging a tree's hole takes four. You move on the hour, and the rival 
 | `dig acacia, dig balsa` | plan a circuit, and see its timetable |
 | `dig e f at 13 d` | do the same with first letters. A tree by itself is a drink, and `at` waits for that hour |
 | `rest` | plan to stay home |
+| `plan` | see the timetable of the plan that `go` would follow |
 | `go` | follow the plan. It's kept for the next day, with a drink in place of each dig |
 | `map`, `notes`, `help` | see the grove, what you know of each tree, or the rules |
 | `quit` | skip to the replay, as the end of the input does |

@@ -4,7 +4,7 @@ import ./circuit { Action, Circuit, Misfit, dusk }
 import ./clock { hour_text }
 import ./grove { Tree }
 
-pub type Command = plan(Circuit) | go | map | notes | help | quit | blank
+pub type Command = plan(Circuit) | show_plan | go | map | notes | help | quit | blank
 
 pub type Mistake =
   | unknown_word(Text)
@@ -17,6 +17,7 @@ pub fn parse(line: Str) -> Command {
   words: List<Text> = line.lower_ascii().replace(",", " ").words().map(word => copy word)
   match words.join(" ") {
     "" => :blank
+    "plan" => :show_plan
     "go" => :go
     "map" => :map
     "notes" => :notes

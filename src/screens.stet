@@ -23,6 +23,7 @@ pub fn help() -> Text {
       dig e f at 13 d         first letters will do. A tree by itself is a drink,
                               and "at" waits for that hour
       rest                    plan to stay in your nest
+      plan                    see your plan's timetable again
       go                      follow your plan
       map, notes, help, quit
     """

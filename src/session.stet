@@ -8,6 +8,8 @@ import ./grove { Grove }
 import ./replay { replay }
 import ./screens
 
+const no_plan = "You have no plan yet."
+
 // `plan` is what `go` would follow.
 pub type Session { duel: Duel, plan: Circuit? = none, has_quit: Bool = false }
 
@@ -52,6 +54,10 @@ fn Session.answer(edit self, day: Day, line: Str) -> Text {
       @plan = circuit
       screens.timetable(@duel.notebook(:player), day, circuit)
     }
+    :show_plan => {
+      circuit = @plan else return no_plan
+      screens.timetable(@duel.notebook(:player), day, circuit)
+    }
     :go => @go(day)
     :map => screens.map(@duel.woods.grove)
     :notes => screens.notes(@duel.notebook(:player))
@@ -65,7 +71,7 @@ fn Session.answer(edit self, day: Day, line: Str) -> Text {
 }
 
 fn Session.go(edit self, day: Day) -> Text {
-  circuit = @plan else return "You have no plan yet."
+  circuit = @plan else return no_plan
   @duel.play_day(circuit)
   @plan = circuit.repeated()
 

@@ -14,10 +14,37 @@ test "go needs a plan, and then repeats it with drinks for digs" {
   expect session.today() == 2
 }
 
+test "plan shows the timetable of what go would follow" {
+  var session = Session.new(2)
+  expect session.type_line("plan").starts_with("\nYou have no plan yet.\n\nType a circuit")
+
+  typed = session.type_line("dig a dig b")
+  expect session.type_line("PLAN") == typed
+
+  _ = session.type_line("go")
+  kept = session.type_line("plan")
+  expect kept.contains("07:00  Acacia  expect 16 drops") and kept == session.type_line("a b 12")
+
+  _ = session.type_line("rest")
+  expect session.type_line("plan").contains("You'd stay in your nest all day.")
+}
+
 test "a line that isn't a new plan keeps the plan and the day" {
   var session = Session.new(1)
   _ = session.type_line("dig fig")
-  line = each("", "map", "notes", "help", "oak", "dig", "a at", "a at 9:30", "c 7", "dig c dig g")
+  line = each(
+    "",
+    "map",
+    "notes",
+    "help",
+    "plan",
+    "oak",
+    "dig",
+    "a at",
+    "a at 9:30",
+    "c 7",
+    "dig c dig g",
+  )
   reply = session.type_line(line)
   expect reply.contains("Your plan: dig fig at 8") and session.today() == 1
 }
@@ -31,7 +58,7 @@ test "the player is told nothing about where the rival went, but by meals" (
   var other = Session { duel: Duel.new(even_grove(), seeds.1) }
   for wishes in days {
     plan = screens.typed_form(circuit_from(:player, wishes))
-    for line in [plan, "map", "notes", "go"] {
+    for line in ["plan", plan, "map", "notes", "go"] {
       replies = (one.type_line(line), other.type_line(line))
       if one.duel.notebook(:player) != other.duel.notebook(:player) { return }
       expect replies.0 == replies.1
