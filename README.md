@@ -20,6 +20,7 @@ hour, and digging a tree's hole takes four. You move on the hour, and the rival 
 | `rest` | plan to stay home |
 | `plan` | see the timetable of the plan that `go` would follow |
 | `go` | follow the plan. It's kept for the next day, with a drink in place of each dig |
+| `track balsa` | chart each day at a tree: `X` where the rival drank or ended a dig, `.` where it didn't, and `?` where you can't tell |
 | `map`, `notes`, `help` | see the grove, what you know of each tree, or the rules |
 | `quit` | skip to the replay, as the end of the input does |
 

@@ -4,17 +4,20 @@ import ./circuit { Action, Circuit, Misfit, dusk }
 import ./clock { hour_text }
 import ./grove { Tree }
 
-pub type Command = plan(Circuit) | show_plan | go | map | notes | help | quit | blank
+pub type Command = plan(Circuit) | show_plan | go | track(Tree) | map | notes | help | quit | blank
 
 pub type Mistake =
   | unknown_word(Text)
   | missing_tree(after: Action)
   | missing_time
   | bad_time(Text)
+  | several_tracks
   | misfit(Misfit)
 
 pub fn parse(line: Str) -> Command {
   words: List<Text> = line.lower_ascii().replace(",", " ").words().map(word => copy word)
+  if words is ["track", _, ..] { return parse_track(words[1..]) }
+
   match words.join(" ") {
     "" => :blank
     "plan" => :show_plan
@@ -26,6 +29,11 @@ pub fn parse(line: Str) -> Command {
     "rest" => :plan(Circuit.new(:player))
     else => :plan(parse_circuit(words))
   }
+}
+
+fn parse_track(words: [Text]) -> Command {
+  [word] = words else fail Mistake.several_tracks
+  :track(parse_tree(word))
 }
 
 // Each stop is `[dig | drink] TREE [[at] HOUR]`.
@@ -69,6 +77,7 @@ pub fn Mistake.message(self) -> Text {
     :missing_time => "Say at what hour, as in \"fig at 14\"."
     :bad_time(word) =>
       "{quoted(word)} won't do. You move on the hour, as in \"at 9\" or \"at 14:00\"."
+    :several_tracks => "Track one tree at a time."
     :misfit(:too_early(tree, earliest)) => if earliest < dusk {
       "You can't be at {tree.title} before {hour_text(earliest)}."
     } else {

@@ -22,8 +22,7 @@ pub fn Habits.learn(notebook: Notebook, today: Day) -> Habits {
   var habits = Habits { other: notebook.who.other(), tallies: Map() }
   for index, visit in notebook.visits {
     clue = notebook.clue(index) else continue
-    gathering_ticks = visit.drops().ceil_div(notebook.grove.flow(visit.tree).rate)
-    for tick in visit.at - gathering_ticks + 1..visit.at {
+    for tick in visit.at - visit.gathering_ticks(notebook.grove) + 1..visit.at {
       habits.watch(visit.tree, tick, today, was_seen: false)
     }
 

@@ -25,6 +25,15 @@ data Spot {
   robbed: Time? = none,  // The rival's latest visit, if the player hasn't been back since.
   last_visit: Text = "never",
   sightings: List<Text> = [],
+  marks: Map<Time, Text> = Map(),  // What the player's visits have shown.
+  // The half hours that the player's next visit will show to have been quiet.
+  quiet: List<Time> = [],
+}
+
+// A full hole remembers only as much as it took to fill.
+fn Spot.stay_quiet(edit self, now: Time) {
+  @quiet.push(now)
+  if @level == Int(@flow.capacity) { @quiet.remove(0) }
 }
 
 fn Spot.drip(edit self) {
@@ -36,17 +45,25 @@ fn Spot.rival_comes(edit self, stop: Stop, now: Time) {
   if @level is none and stop.action is :drink { return }
   @level = 0
   @robbed = now
+  @quiet.clear()
 }
 
 // Returns what the player is told.
 fn Spot.player_comes(edit self, stop: Stop, now: Time) -> Text {
+  for then in @quiet { @marks[then] = "." }
+  @quiet.clear()
+
   if @level is none and stop.action is :drink {
     @last_visit = "{now.date()}, no hole"
     return "No hole."
   }
 
   told = @describe(now.day)
-  if @robbed is some(then) and @level != Int(@flow.capacity) { @sightings.push(then.date()) }
+  if @robbed is some(then) and @level != Int(@flow.capacity) {
+    @sightings.push(then.date())
+    @marks[then] = "X"
+  }
+
   @level = 0
   @believed = 0
   @robbed = none
@@ -92,7 +109,10 @@ pub fn Referee.play(edit self, mine: [Stop], theirs: [Stop]) -> Text {
       @spots[Int(stop.tree)].rival_comes(stop, now)
     }
 
-    for edit spot in @spots { spot.drip() }
+    for edit spot in @spots {
+      spot.stay_quiet(now)
+      spot.drip()
+    }
   }
 
   @day += 1
@@ -138,6 +158,29 @@ pub fn Referee.notes(self) -> Text {
   }
 
   notes
+}
+
+const columns = "07:30 08:30 09:30 10:30 11:30 12:30 13:30 14:30 15:30 16:30 17:30"
+
+pub fn Referee.chart(self, tree: Tree) -> Text {
+  var chart = "  {tree.title.pad_end(7)}{columns}"
+  for day in 1..@day {
+    chart.add("\n  Day {day} ")
+    for hour in 7..=17 { chart.add("     {@mark(tree, day, hour)}") }
+  }
+
+  chart
+}
+
+fn Referee.mark(self, tree: Tree, day: Int, hour: Int) -> Text {
+  (first, last) = match tree {
+    :cedar | :dragon | :guava => (7, 17)
+    :balsa | :fig => (8, 16)
+    :acacia | :ebony => (9, 15)
+  }
+
+  shown = @spots[Int(tree)].marks.get(Time { day, half_hour: 2 * hour + 1 })
+  shown else if first <= hour <= last { "?" } else { "." }
 }
 
 fn sap_hour(stop: Stop) -> Int {

@@ -25,6 +25,7 @@ pub fn help() -> Text {
       rest                    plan to stay in your nest
       plan                    see your plan's timetable again
       go                      follow your plan
+      track balsa             chart when the rival came to a tree, day by day
       map, notes, help, quit
     """
 }

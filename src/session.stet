@@ -1,5 +1,6 @@
 // The conversation with the player: each line that's typed gets a reply.
 import random
+import ./charts
 import ./circuit { Circuit }
 import ./clock { Day }
 import ./commands
@@ -59,6 +60,7 @@ fn Session.answer(edit self, day: Day, line: Str) -> Text {
       screens.timetable(@duel.notebook(:player), day, circuit)
     }
     :go => @go(day)
+    :track(tree) => charts.chart(@duel.notebook(:player), tree, day)
     :map => screens.map(@duel.woods.grove)
     :notes => screens.notes(@duel.notebook(:player))
     :help => screens.help()

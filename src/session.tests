@@ -1,9 +1,26 @@
+import ./grove { Tree }
 import ./helpers { Wish, circuit_from, even_grove }
 import ./referee { Referee }
 import ./rival
 
 fn Session.type_line(edit self, line: Str) -> Text {
   @reply(@today() else panic("the duel is over"), line)
+}
+
+// Returns the first paragraph of the reply, which leaves out any key and the prompt.
+fn Session.answer_to(edit self, line: Str) -> Text {
+  @type_line(line).trim_prefix("\n").cut_text("\n\n").0
+}
+
+// The player makes the same round on days 3 and 4, and is robbed for it.
+fn on_day_5() -> Session {
+  var session = Session.new(2)
+  for line in ["dig a dig b", "dig e f d", "a b d f e", "a b d f e"] {
+    _ = session.type_line(line)
+    _ = session.type_line("go")
+  }
+
+  session
 }
 
 test "go needs a plan, and then repeats it with drinks for digs" {
@@ -38,6 +55,9 @@ test "a line that isn't a new plan keeps the plan and the day" {
     "notes",
     "help",
     "plan",
+    "track b",
+    "track oak",
+    "track b f",
     "oak",
     "dig",
     "a at",
@@ -58,7 +78,7 @@ test "the player is told nothing about where the rival went, but by meals" (
   var other = Session { duel: Duel.new(even_grove(), seeds.1) }
   for wishes in days {
     plan = screens.typed_form(circuit_from(:player, wishes))
-    for line in ["plan", plan, "map", "notes", "go"] {
+    for line in ["plan", plan, "map", "notes", "track b", "track d", "go"] {
       replies = (one.type_line(line), other.type_line(line))
       if one.duel.notebook(:player) != other.duel.notebook(:player) { return }
       expect replies.0 == replies.1
@@ -78,6 +98,11 @@ fn check_duel(seed: u32, player: fn(Duel, Day) -> Circuit) {
     promises = timetable.lines().filter(line => line.contains("expect")).map(line => copy line)
     expect promises == referee.promises(mine.stops)
     expect session.type_line("notes").starts_with("\n{referee.notes()}\n\nYour plan: ")
+    if day > 1 {
+      for tree in Tree.all {
+        expect session.answer_to("track {tree.name}") == referee.chart(tree)
+      }
+    }
 
     var screen: List<Text> = [referee.play(mine.stops, theirs.stops)]
     if day < 8 {
@@ -113,4 +138,36 @@ test "the opening and the map command show the duel's own grove" (seed: u32) {
   map = screens.map(session.duel.woods.grove)
   expect session.opening().contains("=== Day 1 of 8. You've drunk 0 drops. ===\n\n{map}\n\n")
   expect session.type_line("map") == "\n{map}\n\nType a circuit, such as: dig acacia, dig balsa"
+}
+
+test "there are no tracks on day 1, but a bad line is still refused" {
+  var session = Session.new(2)
+  expect session.answer_to("track b") == "You have no tracks yet."
+  expect session.answer_to("track oak").starts_with("\"oak\" isn't a tree.")
+  expect session.answer_to("track b f") == "Track one tree at a time."
+}
+
+test "track charts a tree day by day" {
+  var session = on_day_5()
+  expect session.answer_to("track balsa") == """
+      Balsa  07:30 08:30 09:30 10:30 11:30 12:30 13:30 14:30 15:30 16:30 17:30
+      Day 1      .     .     .     .     .     .     .     .     .     ?     .
+      Day 2      .     ?     ?     ?     ?     ?     ?     ?     X     .     .
+      Day 3      .     .     ?     ?     ?     ?     ?     ?     ?     ?     .
+      Day 4      .     X     ?     ?     ?     ?     ?     ?     ?     ?     .
+    """
+  expect session.answer_to("TRACK D") == """
+      Dragon 07:30 08:30 09:30 10:30 11:30 12:30 13:30 14:30 15:30 16:30 17:30
+      Day 1      ?     ?     ?     ?     ?     ?     ?     ?     ?     ?     ?
+      Day 2      ?     ?     ?     ?     ?     ?     X     .     .     .     .
+      Day 3      .     .     .     .     ?     ?     ?     ?     ?     ?     ?
+      Day 4      ?     ?     ?     X     ?     ?     ?     ?     ?     ?     ?
+    """
+  expect session.type_line("track d")
+    .contains("?\n\n  X the rival drank or ended a dig    . it didn't    ? no telling\n\n")
+}
+
+test "the help and the charts fit in 80 columns" {
+  var session = on_day_5()
+  expect session.type_line(each("help", "track d")).lines().all(line => line.size <= 80)
 }

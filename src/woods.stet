@@ -19,6 +19,12 @@ pub fn Visit.drops(self) -> Drops {
   }
 }
 
+// Returns how long the meal took to gather, which for a full hole is the time that it takes to
+// fill.
+pub fn Visit.gathering_ticks(self, grove: Grove) -> Int {
+  @drops().ceil_div(grove.flow(@tree).rate)
+}
+
 // Digging a hole and drinking from it both leave it empty.
 pub fn Visit.empties(self, tree: Tree) -> Bool { @tree == tree and @found is not :no_hole }
 
