@@ -21,6 +21,7 @@ hour, and digging a tree's hole takes four. You move on the hour, and the rival 
 | `plan` | see the timetable of the plan that `go` would follow |
 | `go` | follow the plan. It's kept for the next day, with a drink in place of each dig |
 | `track balsa` | chart each day at a tree: `X` where the rival drank or ended a dig, `.` where it didn't, and `?` where you can't tell |
+| `track` | sum up the last three days for every tree. `1/2` means that the rival came on one of the two days when you can tell |
 | `map`, `notes`, `help` | see the grove, what you know of each tree, or the rules |
 | `quit` | skip to the replay, as the end of the input does |
 

@@ -3,7 +3,7 @@ import ./circuit { Hour, dawn, dusk }
 import ./clock { Day, tick_at, time_of_day }
 import ./grove { Tree }
 import ./notebook { Notebook }
-import ./tracks { mark }
+import ./tracks { Mark, first_recent_day, mark }
 
 const no_tracks = "You have no tracks yet."
 const column_width = 6
@@ -19,6 +19,32 @@ pub fn chart(notebook: Notebook, tree: Tree, today: Day) -> Text {
 
   lines.push("\n  X the rival drank or ended a dig    . it didn't    ? no telling")
   lines.join("\n")
+}
+
+// Has a row for each tree, which sums up the recent days.
+pub fn summary(notebook: Notebook, today: Day) -> Text {
+  if today == 1 { return no_tracks }
+
+  var lines: List<Text> = [heading("Tree")]
+  for tree in Tree.all {
+    lines.push(row(tree.title, hour => tally(notebook, tree, today, hour)))
+  }
+
+  lines.push("\n  Of the last 3 days, this counts those when you can tell if the rival came.")
+  lines.push("  1/2 it came on 1 of 2    . it came on none    ? you can't tell on any")
+  lines.join("\n")
+}
+
+fn tally(notebook: Notebook, tree: Tree, today: Day, hour: Hour) -> Text {
+  var came = 0, known = 0
+  for day in first_recent_day(today)..today {
+    shown = mark(notebook, tree, day, hour)
+    if shown is :came { came += 1 }
+    if shown is not :unknown { known += 1 }
+  }
+
+  if came > 0 { return "{came}/{known}" }
+  if known > 0 { Mark.stayed_away.symbol } else { Mark.unknown.symbol }
 }
 
 fn heading(label: Str) -> Text { row(label, hour => time_of_day(tick_at(:rival, 1, hour))) }

@@ -4,7 +4,7 @@ import ./circuit { Action, Circuit, Misfit, dusk }
 import ./clock { hour_text }
 import ./grove { Tree }
 
-pub type Command = plan(Circuit) | show_plan | go | track(Tree) | map | notes | help | quit | blank
+pub type Command = plan(Circuit) | show_plan | go | track(Tree?) | map | notes | help | quit | blank
 
 pub type Mistake =
   | unknown_word(Text)
@@ -16,7 +16,7 @@ pub type Mistake =
 
 pub fn parse(line: Str) -> Command {
   words: List<Text> = line.lower_ascii().replace(",", " ").words().map(word => copy word)
-  if words is ["track", _, ..] { return parse_track(words[1..]) }
+  if words is ["track", ..] { return :track(parse_tracked_tree(words[1..])) }
 
   match words.join(" ") {
     "" => :blank
@@ -31,9 +31,9 @@ pub fn parse(line: Str) -> Command {
   }
 }
 
-fn parse_track(words: [Text]) -> Command {
-  [word] = words else fail Mistake.several_tracks
-  :track(parse_tree(word))
+fn parse_tracked_tree(words: [Text]) -> Tree? {
+  if words.size > 1 { fail Mistake.several_tracks }
+  parse_tree(try words.first())
 }
 
 // Each stop is `[dig | drink] TREE [[at] HOUR]`.

@@ -29,6 +29,7 @@ expect outcome("dig a dig b d")
 expect outcome("a 16 g 17") == "That doesn't fit in the day: you can't reach Guava before dusk."
 
 expect parse("track balsa") == :track(:balsa) and parse(" TRACK, Dr") == :track(:dragon)
+expect parse("track") == :track(none)
 expect outcome("track oak") == outcome("oak") and outcome("track dig").contains("isn't a tree")
 expect outcome("track b f") == "Track one tree at a time."
 expect outcome("track oak,elm") == "Track one tree at a time."

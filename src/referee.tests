@@ -172,6 +172,30 @@ pub fn Referee.chart(self, tree: Tree) -> Text {
   chart
 }
 
+pub fn Referee.summary(self) -> Text {
+  var summary = "  Tree   {columns}"
+  for tree in Tree.all {
+    summary.add("\n  {tree.title.pad_end(6)}")
+    for hour in 7..=17 {
+      marks = @recent_days().map(day => @mark(tree, day, hour)).join("")
+      cell: Text = if marks.contains("X") {
+        "{marks.count("X")}/{marks.size - marks.count("?")}"
+      } else if marks.contains(".") {
+        "."
+      } else {
+        "?"
+      }
+
+      summary.add(cell.pad_start(6))
+    }
+  }
+
+  summary
+}
+
+// The latest comes first.
+fn Referee.recent_days(self) -> List<Int> { [@day - 1, @day - 2, @day - 3].filter(day => day >= 1) }
+
 fn Referee.mark(self, tree: Tree, day: Int, hour: Int) -> Text {
   (first, last) = match tree {
     :cedar | :dragon | :guava => (7, 17)

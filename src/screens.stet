@@ -26,6 +26,7 @@ pub fn help() -> Text {
       plan                    see your plan's timetable again
       go                      follow your plan
       track balsa             chart when the rival came to a tree, day by day
+      track                   sum up the last 3 days, for all the trees
       map, notes, help, quit
     """
 }

@@ -60,7 +60,8 @@ fn Session.answer(edit self, day: Day, line: Str) -> Text {
       screens.timetable(@duel.notebook(:player), day, circuit)
     }
     :go => @go(day)
-    :track(tree) => charts.chart(@duel.notebook(:player), tree, day)
+    :track(some(tree)) => charts.chart(@duel.notebook(:player), tree, day)
+    :track(none) => charts.summary(@duel.notebook(:player), day)
     :map => screens.map(@duel.woods.grove)
     :notes => screens.notes(@duel.notebook(:player))
     :help => screens.help()

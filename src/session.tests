@@ -55,6 +55,7 @@ test "a line that isn't a new plan keeps the plan and the day" {
     "notes",
     "help",
     "plan",
+    "track",
     "track b",
     "track oak",
     "track b f",
@@ -78,7 +79,7 @@ test "the player is told nothing about where the rival went, but by meals" (
   var other = Session { duel: Duel.new(even_grove(), seeds.1) }
   for wishes in days {
     plan = screens.typed_form(circuit_from(:player, wishes))
-    for line in ["plan", plan, "map", "notes", "track b", "track d", "go"] {
+    for line in ["plan", plan, "map", "notes", "track", "track b", "track d", "go"] {
       replies = (one.type_line(line), other.type_line(line))
       if one.duel.notebook(:player) != other.duel.notebook(:player) { return }
       expect replies.0 == replies.1
@@ -99,6 +100,7 @@ fn check_duel(seed: u32, player: fn(Duel, Day) -> Circuit) {
     expect promises == referee.promises(mine.stops)
     expect session.type_line("notes").starts_with("\n{referee.notes()}\n\nYour plan: ")
     if day > 1 {
+      expect session.answer_to("track") == referee.summary()
       for tree in Tree.all {
         expect session.answer_to("track {tree.name}") == referee.chart(tree)
       }
@@ -142,7 +144,7 @@ test "the opening and the map command show the duel's own grove" (seed: u32) {
 
 test "there are no tracks on day 1, but a bad line is still refused" {
   var session = Session.new(2)
-  expect session.answer_to("track b") == "You have no tracks yet."
+  expect session.answer_to(each("track", "track b")) == "You have no tracks yet."
   expect session.answer_to("track oak").starts_with("\"oak\" isn't a tree.")
   expect session.answer_to("track b f") == "Track one tree at a time."
 }
@@ -167,7 +169,24 @@ test "track charts a tree day by day" {
     .contains("?\n\n  X the rival drank or ended a dig    . it didn't    ? no telling\n\n")
 }
 
+test "track alone sums up the last three days" {
+  var session = on_day_5()
+  expect session.type_line("track").trim_prefix("\n").cut_text("\n\nYour plan").0 == """
+      Tree   07:30 08:30 09:30 10:30 11:30 12:30 13:30 14:30 15:30 16:30 17:30
+      Acacia     .     .     .     .     .     .     .     .     .     .     .
+      Balsa      .   1/2     ?     ?     ?     ?     ?     ?   1/1     .     .
+      Cedar      ?     ?     ?     ?     ?     ?     ?     ?     ?     ?     ?
+      Dragon     .     .     .   1/2     ?     ?   1/1     .     .     .     .
+      Ebony      .     .   1/3     .     .     .     .     .     .     .     .
+      Fig        .     .     .     .   1/2   1/2     ?     ?     ?     ?     .
+      Guava      ?     ?     ?     ?     ?     ?     ?     ?     ?     ?     ?
+
+      Of the last 3 days, this counts those when you can tell if the rival came.
+      1/2 it came on 1 of 2    . it came on none    ? you can't tell on any
+    """
+}
+
 test "the help and the charts fit in 80 columns" {
   var session = on_day_5()
-  expect session.type_line(each("help", "track d")).lines().all(line => line.size <= 80)
+  expect session.type_line(each("help", "track", "track d")).lines().all(line => line.size <= 80)
 }

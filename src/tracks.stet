@@ -13,6 +13,9 @@ pub table Mark | symbol: Str {
   unknown      | "?"
 }
 
+// The recent days are the last three played, or all if there are fewer.
+pub fn first_recent_day(today: Day) -> Day { max(today - 3, 1) }
+
 // Returns whether the other marmoset visited a tree at an hour of its own clock.
 pub fn mark(notebook: Notebook, tree: Tree, day: Day, hour: Hour) -> Mark {
   other = notebook.who.other()
