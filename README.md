@@ -25,6 +25,9 @@ hour, and digging a tree's hole takes four. You move on the hour, and the rival 
 | `map`, `notes`, `help` | see the grove, what you know of each tree, or the rules |
 | `quit` | skip to the replay, as the end of the input does |
 
+A timetable warns you where one of the rival's known visits of the last three days would shrink a
+meal, or would come just after you.
+
 Don't get too comfortable. Here the player makes the same round on days 3 and 4:
 
     printf 'dig a dig b\ngo\ndig e f d\ngo\na b d f e\ngo\ngo\n' | tmp/main --seed 2

@@ -119,7 +119,7 @@ pub fn Referee.play(edit self, mine: [Stop], theirs: [Stop]) -> Text {
   if mine.is_empty() { "You doze in your nest all day." } else { report }
 }
 
-// Returns the meals that a plan's timetable should promise, in order.
+// Returns the meals that a plan's timetable should promise, in order, each with its warnings.
 pub fn Referee.promises(self, mine: [Stop]) -> List<Text> {
   var spots = copy @spots, promises = List<Text>()
   for hour in 6..18 {
@@ -130,6 +130,7 @@ pub fn Referee.promises(self, mine: [Stop]) -> List<Text> {
         promises.push(
           "  {hour.zero_pad(2)}:00  {stop.tree.title.pad_end(6)}  expect {drops(level)}"
         )
+        promises.append(@warnings(stop, level))
       }
 
       spot.believed = 0
@@ -142,6 +143,34 @@ pub fn Referee.promises(self, mine: [Stop]) -> List<Text> {
   }
 
   promises
+}
+
+fn Referee.warnings(self, drink: Stop, expected: Int) -> List<Text> {
+  var warnings = List<Text>(), robbed = Spot { flow: @spots[Int(drink.tree)].flow, level: 0 }
+  for hour in reverse 7..drink.start {
+    robbed.drip()
+    if @if_rival_comes(drink.tree, hour) is some(words) {
+      if robbed.level is some(left) and left < expected {
+        warnings.push("                 only {left} {words}")
+      }
+
+      break
+    }
+
+    robbed.drip()
+  }
+
+  if @if_rival_comes(drink.tree, drink.start) is some(words) {
+    warnings.push("                 just ahead {words}")
+  }
+
+  warnings
+}
+
+fn Referee.if_rival_comes(self, tree: Tree, hour: Int) -> Text? {
+  days = @recent_days()
+  seen_on = try days.first_where(day => @mark(tree, day, hour) == "X")
+  "if the rival comes at {hour.zero_pad(2)}:30, as on day {seen_on}"
 }
 
 pub fn Referee.heading(self) -> Text { "=== Day {@day} of 8. You've drunk {drops(@score)}. ===" }

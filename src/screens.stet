@@ -5,6 +5,7 @@ import ./circuit { Action, Circuit, Stop, dawn, dusk }
 import ./clock { Day, Tick, day_of, hour_text, last_day, sap_tick, time_of_day }
 import ./grove { Grove, Tree }
 import ./notebook { Notebook }
+import ./tracks { Threat, threats }
 import ./woods { gathered }
 
 pub fn help() -> Text {
@@ -96,7 +97,7 @@ pub fn typed_form(circuit: Circuit) -> Text {
   stops.join(", ")
 }
 
-// Shows what a plan would bring if the rival stayed away.
+// Shows what a plan would bring if the rival stayed away, or came when it has lately.
 pub fn timetable(notebook: Notebook, day: Day, circuit: Circuit) -> Text {
   if circuit.stops.is_empty() { return "  You'd stay in your nest all day." }
 
@@ -113,10 +114,37 @@ pub fn timetable(notebook: Notebook, day: Day, circuit: Circuit) -> Text {
 
     if stop.action is :dig or last is not none { emptied[stop.tree] = at }
     lines.push(stop_line(hour_text(stop.start), stop.tree, outlook))
+    if stop.action is :drink and last is some(then) {
+      lines.append(warnings(notebook, day, stop, then))
+    }
   }
 
   lines.push("  {hour_text(circuit.arrival(circuit.who.nest))}  home")
   lines.join("\n")
+}
+
+// `emptied` is when the player will last have emptied the hole before this drink.
+fn warnings(notebook: Notebook, day: Day, drink: Stop, emptied: Tick) -> List<Text> {
+  at = sap_tick(:player, day, drink)
+  flow = notebook.grove.flow(drink.tree)
+  recent = threats(notebook, drink.tree, day)
+
+  var lines = List<Text>()
+  if recent.last_where(threat => threat.at < at) is some(robbery) {
+    left = gathered(flow, at - robbery.at)
+    if left < gathered(flow, at - emptied) { lines.push(warning_line("only {left}", robbery)) }
+  }
+
+  if recent.last_where(threat => threat.at == at + 1) is some(next) {
+    lines.push(warning_line("just ahead", next))
+  }
+
+  lines
+}
+
+// It lines up with the text of the stop's own line.
+fn warning_line(outcome: Str, threat: Threat) -> Text {
+  "{" ".repeat(17)}{outcome} if the rival comes at {time_of_day(threat.at)}, as on day {threat.seen_on}"
 }
 
 // Tells what the player found on a day, and what that gives away.

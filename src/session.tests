@@ -96,8 +96,8 @@ fn check_duel(seed: u32, player: fn(Duel, Day) -> Circuit) {
     mine = player(session.duel, day)
     theirs = rival.plan(session.duel.notebook(:rival), day, seed)
     timetable = session.type_line(screens.typed_form(mine))
-    promises = timetable.lines().filter(line => line.contains("expect")).map(line => copy line)
-    expect promises == referee.promises(mine.stops)
+    promises = timetable.lines().filter(line => line.contains("expect") or line.contains("comes"))
+    expect promises.map(line => copy line) == referee.promises(mine.stops)
     expect session.type_line("notes").starts_with("\n{referee.notes()}\n\nYour plan: ")
     if day > 1 {
       expect session.answer_to("track") == referee.summary()
@@ -183,6 +183,42 @@ test "track alone sums up the last three days" {
 
       Of the last 3 days, this counts those when you can tell if the rival came.
       1/2 it came on 1 of 2    . it came on none    ? you can't tell on any
+    """
+}
+
+test "a timetable warns of the rival's recent visits" {
+  var session = on_day_5()
+  expect session.answer_to("plan") == """
+      07:00  Acacia  expect 24 drops
+      09:00  Balsa   expect 100 drops
+                     only 5 if the rival comes at 08:30, as on day 4
+      11:00  Dragon  expect 90 drops
+                     only 5 if the rival comes at 10:30, as on day 4
+      13:00  Fig     expect 100 drops
+                     only 5 if the rival comes at 12:30, as on day 4
+      15:00  Ebony   expect 48 drops
+                     only 22 if the rival comes at 09:30, as on day 3
+      17:00  home
+    """
+  expect session.answer_to("d at 11, d at 13, b at 15") == """
+      11:00  Dragon  expect 90 drops
+                     only 5 if the rival comes at 10:30, as on day 4
+      13:00  Dragon  expect 20 drops
+                     just ahead if the rival comes at 13:30, as on day 2
+      15:00  Balsa   expect 100 drops
+                     only 65 if the rival comes at 08:30, as on day 4
+                     just ahead if the rival comes at 15:30, as on day 2
+      18:00  home
+    """
+}
+
+test "a timetable forgets the days that are no longer recent" {
+  var session = on_day_5()
+  for line in ["rest", "go", "go"] { _ = session.type_line(line) }
+  expect session.answer_to("d at 14") == """
+      14:00  Dragon  expect 90 drops
+                     only 35 if the rival comes at 10:30, as on day 4
+      16:00  home
     """
 }
 
