@@ -26,7 +26,7 @@ hour, and digging a tree's hole takes four. You move on the hour, and the rival 
 | `quit` | skip to the replay, as the end of the input does |
 
 A timetable warns you where one of the rival's known visits of the last three days would shrink a
-meal, or would come just after you.
+meal, or would come just after you. It also counts the drinks that repeat your visits of yesterday.
 
 Don't get too comfortable. Here the player makes the same round on days 3 and 4:
 

@@ -88,7 +88,12 @@ fn Spot.describe(self, today: Int) -> Text {
   }
 }
 
-pub type Referee { spots: List<Spot>, day: Int = 1, score: Int = 0 }
+pub type Referee {
+  spots: List<Spot>,
+  day: Int = 1,
+  score: Int = 0,
+  yesterdays_visits: List<(Tree, Int)> = [],
+}
 
 pub fn Referee.new(grove: Grove) -> Referee {
   Referee { spots: Tree.all.map(tree => Spot { flow: grove.flow(tree) }) }
@@ -97,12 +102,14 @@ pub fn Referee.new(grove: Grove) -> Referee {
 // Plays a day, and returns the evening's report.
 pub fn Referee.play(edit self, mine: [Stop], theirs: [Stop]) -> Text {
   var report = "How day {@day} went:"
+  @yesterdays_visits.clear()
   for half_hour in 12..36 {
     now = Time { day: @day, half_hour }
     for stop in mine.filter(stop => half_hour == 2 * sap_hour(stop)) {
       edit spot = @spots[Int(stop.tree)]
       @score += spot.level else 0
       report.add("\n  {now.clock()}  {stop.tree.title.pad_end(6)}  {spot.player_comes(stop, now)}")
+      if spot.level is not none { @yesterdays_visits.push((stop.tree, sap_hour(stop))) }
     }
 
     for stop in theirs.filter(stop => half_hour == 2 * sap_hour(stop) + 1) {
@@ -143,6 +150,16 @@ pub fn Referee.promises(self, mine: [Stop]) -> List<Text> {
   }
 
   promises
+}
+
+// Returns the last words of a plan's timetable.
+pub fn Referee.ending(self, mine: [Stop]) -> Text {
+  if mine.is_empty() { return "You'd stay in your nest all day." }
+
+  drinks = mine.filter(stop => stop.action is :drink)
+  count = drinks.count(stop => @yesterdays_visits.has((stop.tree, stop.start)))
+  if count == 0 { return "  home" }
+  "  home\n  You repeat {count} of yesterday's visits. The rival may have noticed."
 }
 
 fn Referee.warnings(self, drink: Stop, expected: Int) -> List<Text> {

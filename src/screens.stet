@@ -2,7 +2,7 @@
 // none of it can give the rival away.
 import unicode
 import ./circuit { Action, Circuit, Stop, dawn, dusk }
-import ./clock { Day, Tick, day_of, hour_text, last_day, sap_tick, time_of_day }
+import ./clock { Day, Tick, day_of, hour_text, last_day, sap_tick, ticks_per_day, time_of_day }
 import ./grove { Grove, Tree }
 import ./notebook { Notebook }
 import ./tracks { Threat, threats }
@@ -120,7 +120,19 @@ pub fn timetable(notebook: Notebook, day: Day, circuit: Circuit) -> Text {
   }
 
   lines.push("  {hour_text(circuit.arrival(circuit.who.nest))}  home")
+  repeats = circuit.stops.count(stop => is_repeat(notebook, day, stop))
+  if repeats > 0 {
+    lines.push("  You repeat {repeats} of yesterday's visits. The rival may have noticed.")
+  }
+
   lines.join("\n")
+}
+
+// The stop is a drink where the player drank, or ended a dig, at the same time yesterday.
+fn is_repeat(notebook: Notebook, day: Day, stop: Stop) -> Bool {
+  yesterday = sap_tick(:player, day, stop) - ticks_per_day
+  stop.action is :drink
+    and notebook.visits.any(visit => visit.at == yesterday and visit.empties(stop.tree))
 }
 
 // `emptied` is when the player will last have emptied the hole before this drink.

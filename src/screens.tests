@@ -98,6 +98,19 @@ test "there's no warning of a visit after which the hole would be full again" {
     """
 }
 
+test "a repeat is a drink at the tree and time of yesterday's drink, or of its dig's end" {
+  (tree, action, start, day, is_counted) = each(
+    (Tree.balsa, Action.drink, 10, 3, true),
+    (Tree.acacia, Action.drink, 11, 2, true),   // Yesterday's dig ended then.
+    (Tree.acacia, Action.drink, 7, 2, false),   // It only began then.
+    (Tree.dragon, Action.drink, 16, 3, false),  // There was no hole.
+    (Tree.balsa, Action.dig, 10, 3, false),
+    (Tree.dragon, Action.drink, 10, 3, false),
+    (Tree.balsa, Action.drink, 10, 4, false),
+  )
+  expect is_repeat(eventful_notebook(), day, Stop { tree, action, start }) == is_counted
+}
+
 test "the notes have each tree's last visit, and the rival's" {
   expect notes(eventful_notebook()).lines() == [
     "  Tree    Your last visit       The rival's latest known visits",

@@ -98,6 +98,7 @@ fn check_duel(seed: u32, player: fn(Duel, Day) -> Circuit) {
     timetable = session.type_line(screens.typed_form(mine))
     promises = timetable.lines().filter(line => line.contains("expect") or line.contains("comes"))
     expect promises.map(line => copy line) == referee.promises(mine.stops)
+    expect timetable.contains("{referee.ending(mine.stops)}\n\nYour plan: ")
     expect session.type_line("notes").starts_with("\n{referee.notes()}\n\nYour plan: ")
     if day > 1 {
       expect session.answer_to("track") == referee.summary()
@@ -199,6 +200,7 @@ test "a timetable warns of the rival's recent visits" {
       15:00  Ebony   expect 48 drops
                      only 22 if the rival comes at 09:30, as on day 3
       17:00  home
+      You repeat 5 of yesterday's visits. The rival may have noticed.
     """
   expect session.answer_to("d at 11, d at 13, b at 15") == """
       11:00  Dragon  expect 90 drops
@@ -209,6 +211,7 @@ test "a timetable warns of the rival's recent visits" {
                      only 65 if the rival comes at 08:30, as on day 4
                      just ahead if the rival comes at 15:30, as on day 2
       18:00  home
+      You repeat 1 of yesterday's visits. The rival may have noticed.
     """
 }
 
