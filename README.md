@@ -38,6 +38,8 @@ The replay shows the rival coming just ahead (`!`) at Balsa, Dragon and Fig on t
     Day 4 you   A24         B5*         D5          F5          E48              87
           rival          B50!        D90!        F100!             B65          305
 
+It ends with the totals, and with how many of each marmoset's visits the other found out.
+
 ## What's proved
 - **Sap** (src/woods.stet). A meal is exactly what the hole's rate has gathered since it was dug or
   last drunk, up to its capacity. The hourly rate that's worked out for the map is the true one.

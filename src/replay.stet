@@ -72,7 +72,12 @@ fn cell(woods: Woods, visit: Visit) -> Text {
 
 fn mark(woods: Woods, visit: Visit) -> Text {
   if is_just_ahead(woods, visit) { return "!" }
-  if Notebook.of(woods, visit.who.other()).sightings(visit.tree).has(visit.at) { "*" } else { "" }
+  if is_found_out(woods, visit) { "*" } else { "" }
+}
+
+// One of the other marmoset's meals dates this visit.
+fn is_found_out(woods: Woods, visit: Visit) -> Bool {
+  Notebook.of(woods, visit.who.other()).sightings(visit.tree).has(visit.at)
 }
 
 // Only the other marmoset acts on the next tick.
@@ -85,9 +90,23 @@ fn verdict(duel: Duel) -> Text {
   """
     You {record(duel.woods, :player)}.
     The rival {record(duel.woods, :rival)}.
+    {discoveries(duel.woods)}
     {outcome(duel)}
     To play this grove again, use --seed {duel.seed}.
     """
+}
+
+fn discoveries(woods: Woods) -> Text {
+  (its_found, its_visits) = exposure(woods, :rival)
+  (my_found, my_visits) = exposure(woods, :player)
+  "You found out {its_found} of the rival's {its_visits} visits, and it found out {my_found} of your {my_visits}."
+}
+
+// Returns how many of a marmoset's visits were found out, and how many it made. A look that found
+// no hole doesn't count.
+fn exposure(woods: Woods, who: Marmoset) -> (Int, Int) {
+  visits = woods.visits.filter(visit => visit.who == who and visit.found is not :no_hole)
+  (visits.count(visit => is_found_out(woods, visit)), visits.size)
 }
 
 fn outcome(duel: Duel) -> Text {

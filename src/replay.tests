@@ -50,6 +50,21 @@ fn true_entry(woods: Woods, visit: Visit) -> Entry {
   }
 }
 
+// Says how many of a marmoset's visits were next followed by a small meal of the other's, of how
+// many.
+fn true_exposure(woods: Woods, who: Marmoset) -> (Int, Int) {
+  var found = 0, made = 0
+  for visit in woods.visits {
+    if visit.who != who or visit.found is :no_hole { continue }
+    made += 1
+    next = woods.visits.first_where(later => later.tree == visit.tree and later.at > visit.at)
+      else continue
+    if next.who != who and next.drops() < woods.grove.flow(visit.tree).capacity { found += 1 }
+  }
+
+  (found, made)
+}
+
 fn check_replay(duel: Duel) {
   text = replay(duel)
   lines = text.lines()
@@ -79,6 +94,11 @@ fn check_replay(duel: Duel) {
     name = if who is :player { "You" } else { "The rival" }
     expect text.contains("\n{name} drank {drops(total)}, and came just ahead {ambushes} time")
   }
+
+  theirs = true_exposure(duel.woods, :rival)
+  mine = true_exposure(duel.woods, :player)
+  expect lines[lines.size - 3]
+    == "You found out {theirs.0} of the rival's {theirs.1} visits, and it found out {mine.0} of your {mine.1}."
 }
 
 test "the replay shows every stop of both routes" (seed: u32, days: [List<Wish>; 8]) {
@@ -99,6 +119,17 @@ test "marks show who came just ahead, and who was found out" {
   woods.visit(:player, :acacia, :drink, tick_at(:player, 1, 16))
   expect woods.visits.map(visit => cell(woods, visit))
     == ["D~~dig~~~~~~~~~~~~~~~~*", "D25!", "D5", "A-"]
+}
+
+test "a look isn't a visit, and one meal dates both a dig and the drink that follows at once" {
+  var woods = Woods.new(even_grove())
+  woods.visit(:rival, :dragon, :drink, tick_at(:rival, 1, 7))
+  woods.visit(:player, :dragon, :dig, tick_at(:player, 1, 11))
+  woods.visit(:player, :dragon, :drink, tick_at(:player, 1, 11))
+  woods.visit(:rival, :dragon, :drink, tick_at(:rival, 1, 13))
+  woods.visit(:player, :acacia, :drink, tick_at(:player, 1, 14))
+  expect discoveries(woods)
+    == "You found out 0 of the rival's 1 visits, and it found out 2 of your 2."
 }
 
 test "the verdict names a winner only after the last day" {
@@ -136,9 +167,11 @@ test "equal scores are a draw" {
   expect verdict(duel).contains("You leave early, with the scores level.")
 
   duel.play_day(Circuit.new(:player))
+  expect duel.woods.visits.count(visit => visit.found is :new_hole) == 5
   expect verdict(duel) == """
     You drank 0 drops, and came just ahead 0 times.
     The rival drank 0 drops, and came just ahead 0 times.
+    You found out 0 of the rival's 5 visits, and it found out 0 of your 0.
     It's a draw.
     To play this grove again, use --seed 7.
     """

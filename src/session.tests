@@ -225,6 +225,16 @@ test "a timetable forgets the days that are no longer recent" {
     """
 }
 
+test "the replay counts the visits that each marmoset found out" {
+  var session = on_day_5()
+  expect session.closing()
+    .contains("You found out 7 of the rival's 13 visits, and it found out 5 of your 14.")
+
+  for line in ["rest", "go", "go", "d at 14", "quit"] { _ = session.type_line(line) }
+  expect session.closing()
+    .contains("You found out 7 of the rival's 25 visits, and it found out 5 of your 14.")
+}
+
 test "the help and the charts fit in 80 columns" {
   var session = on_day_5()
   expect session.type_line(each("help", "track", "track d")).lines().all(line => line.size <= 80)
