@@ -39,6 +39,9 @@ pub fn Session.reply(edit self, day: Day, line: Str) -> Text uses nothing {
   claim commands.parse(line) returns _ or identical(self, old self)
   claim commands.parse(line) returns :go or identical(@duel, old @duel)
 
+  // `plan` and `track` change nothing either.
+  claim if commands.parse(line) returns :show_plan | :track(_) { identical(self, old self) }
+
   // No line changes the past, the grove or the seed, as swapping the duel for another would.
   spec before = old @duel.woods.visits
   claim @duel.woods.visits.size >= before.size and @duel.woods.visits[..before.size] == before
