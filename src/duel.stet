@@ -1,7 +1,7 @@
 // A duel, from the first dawn to the last dusk.
 import ./circuit { Circuit, Stop }
 import ./clock { Day, last_day, sap_tick }
-import ./grove { Grove, Marmoset }
+import ./grove { Grove, Marmoset, travel_hours }
 import ./notebook { Notebook, drops_in, visits_by }
 import ./rival
 import ./woods { Visit, Woods }
@@ -13,6 +13,14 @@ pub type Duel {
   pub readonly woods: Woods,
   pub readonly seed: u32,
   pub readonly days_played: DaysPlayed = 0,
+}
+  claim every visit in @woods.visits { is_in_range(visit) }
+
+// The visitor had time to come from its nest that day, and to get back.
+pub spec fn is_in_range(visit: Visit) -> Bool {
+  hour = 6 + visit.at % 24 / 2
+  distance = travel_hours(visit.who.nest, visit.tree.place)
+  6 + distance <= hour and hour + distance <= 18
 }
 
 pub fn Duel.new(grove: Grove, seed: u32) -> Duel { Duel { woods: Woods.new(grove), seed } }
@@ -88,6 +96,7 @@ fn Duel.follow(edit self, mine: Circuit, theirs: Circuit) {
   while my_next < mine.stops.size or their_next < theirs.stops.size {
     invariant 0 <= my_next <= mine.stops.size and 0 <= their_next <= theirs.stops.size
     invariant @woods.grove == old @woods.grove
+    invariant every visit in @woods.visits { is_in_range(visit) }
     invariant @woods.visits.size >= before.size and @woods.visits[..before.size] == before
     invariant follows(visits_by(@woods.visits[before.size..], :player), mine.stops[..my_next], day)
     invariant follows(

@@ -68,7 +68,7 @@ pub fn Notebook.sightings(self, tree: Tree) -> List<Tick> {
 }
 
 // One of the clues places the other marmoset at the tree at that time.
-spec fn Notebook.shows_visit(self, tree: Tree, then: Tick) -> Bool {
+pub spec fn Notebook.shows_visit(self, tree: Tree, then: Tick) -> Bool {
   any index, visit in @visits { visit.tree == tree and @clue(index) == :other_came_at(then) }
 }
 
@@ -131,7 +131,51 @@ pub proof fn sightings_are_true(woods: Woods, who: Marmoset, tree: Tree) {
   }
 }
 
-spec fn other_was_at(visits: [Visit], who: Marmoset, tree: Tree, then: Int) -> Bool {
+// Nobody came while a meal's sap was gathering, and nobody had emptied a hole that wasn't there
+// yet.
+pub proof fn findings_show_absence(woods: Woods, who: Marmoset, index: Size) {
+  require index < Notebook.of(woods, who).visits.size
+
+  spec own = Notebook.of(woods, who).visits[index]
+  claim if own.found is :sap(_) {
+    nobody_came(woods.visits, own.tree, own.at - own.gathering_ticks(woods.grove), own.at)
+  } else {
+    every visit in woods.visits { not (visit.empties(own.tree) and visit.at < own.at) }
+  }
+
+  spec position = position_of(woods.visits, who, index)
+  spec earlier = woods.visits[..position]
+  visits_are_sorted(woods.visits)
+  nobody_came_since(woods.grove, earlier, own.tree)
+  never_emptied(earlier, own.tree)
+}
+
+// Later visits take nothing out of a notebook, and change none of its sightings.
+pub proof fn notebook_only_grows(
+  woods: Woods,
+  later: Woods,
+  who: Marmoset,
+  tree: Tree,
+  then: Tick,
+) {
+  require later.grove == woods.grove
+  require later.visits.size >= woods.visits.size
+    and later.visits[..woods.visits.size] == woods.visits
+
+  spec first = Notebook.of(woods, who)
+  spec second = Notebook.of(later, who)
+  claim second.visits.size >= first.visits.size
+    and second.visits[..first.visits.size] == first.visits
+  claim if first.shows_visit(tree, then) { second.shows_visit(tree, then) }
+
+  prove later.visits == woods.visits + later.visits[woods.visits.size..]
+  prove second.visits == first.visits + visits_by(later.visits[woods.visits.size..], who)
+  prove every index in 0..first.visits.size {
+    second.visits[..index] == first.visits[..index] and second.visits[index] == first.visits[index]
+  }
+}
+
+pub spec fn other_was_at(visits: [Visit], who: Marmoset, tree: Tree, then: Int) -> Bool {
   any visit in visits {
     visit.who != who and visit.tree == tree and visit.at == then and visit.found is not :no_hole
   }
@@ -191,4 +235,12 @@ proof fn nobody_came_since(grove: Grove, visits: [Visit], tree: Tree) {
   }
 
   if visits.size > 0 { nobody_came_since(grove, visits[..visits.size - 1], tree) }
+}
+
+proof fn never_emptied(visits: [Visit], tree: Tree) {
+  claim if emptied_at(visits, tree) is none {
+    every visit in visits { not visit.empties(tree) }
+  }
+
+  if visits.size > 0 { never_emptied(visits[..visits.size - 1], tree) }
 }

@@ -3,8 +3,11 @@
 // Here a visit is a drink from a hole, or the end of a dig. A look that finds no hole isn't one.
 import ./circuit { Hour, dawn, dusk }
 import ./clock { Day, Tick, day_of, tick_at, ticks_per_day }
+import ./duel { Duel }
 import ./grove { Grove, Marmoset, Tree, travel_hours }
-import ./notebook { Notebook }
+import ./notebook {
+  Notebook, findings_show_absence, notebook_only_grows, other_was_at, sightings_are_true,
+}
 import ./woods { Visit }
 
 pub table Mark | symbol: Str {
@@ -32,6 +35,8 @@ pub fn threats(notebook: Notebook, tree: Tree, today: Day) -> List<Threat> {
 
 // Returns whether the other marmoset visited a tree at an hour of its own clock.
 pub fn mark(notebook: Notebook, tree: Tree, day: Day, hour: Hour) -> Mark {
+  claim (result is :came) == notebook.shows_visit(tree, tick_at(notebook.who.other(), day, hour))
+
   other = notebook.who.other()
   then = tick_at(other, day, hour)
   if notebook.sightings(tree).has(then) { return :came }
@@ -55,4 +60,46 @@ fn rules_out(grove: Grove, visit: Visit, then: Tick) -> Bool {
 fn is_within_reach(who: Marmoset, tree: Tree, hour: Hour) -> Bool {
   distance = travel_hours(who.nest, tree.place)
   dawn + distance <= hour <= dusk - distance
+}
+
+// The chart never lies: the rival drank or ended a dig at every X, and at no dot.
+pub proof fn marks_are_true(duel: Duel, tree: Tree, day: Day, hour: Hour) {
+  spec then = tick_at(:rival, day, hour)
+  spec has_visited = other_was_at(duel.woods.visits, :player, tree, then)
+
+  claim if mark(duel.notebook(:player), tree, day, hour) returns shown {
+    (shown is not :came or has_visited) and (shown is not :stayed_away or not has_visited)
+  }
+
+  sightings_are_true(duel.woods, :player, tree)
+  ruling_out_is_sound(duel, tree, then)
+}
+
+// Neither an X nor a dot ever changes. `Session.reply` claims that each line leaves a `later` duel.
+pub proof fn marks_are_final(duel: Duel, later: Duel, tree: Tree, day: Day, hour: Hour) {
+  spec past = duel.woods.visits
+
+  require later.woods.grove == duel.woods.grove
+  require later.woods.visits.size >= past.size and later.woods.visits[..past.size] == past
+
+  claim if mark(duel.notebook(:player), tree, day, hour) returns first
+      and mark(later.notebook(:player), tree, day, hour) returns second {
+    first is :unknown or second == first
+  }
+
+  spec then = tick_at(:rival, day, hour)
+  notebook_only_grows(duel.woods, later.woods, :player, tree, then)
+  sightings_are_true(later.woods, :player, tree)
+  ruling_out_is_sound(later, tree, then)
+}
+
+proof fn ruling_out_is_sound(duel: Duel, tree: Tree, then: Tick) {
+  spec notebook = duel.notebook(:player)
+  claim every index, visit in notebook.visits {
+    if visit.tree == tree and rules_out(notebook.grove, visit, then) {
+      not other_was_at(duel.woods.visits, :player, tree, then)
+    }
+  } by {
+    findings_show_absence(duel.woods, :player, index)
+  }
 }
