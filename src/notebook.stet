@@ -167,12 +167,6 @@ pub proof fn notebook_only_grows(
   claim second.visits.size >= first.visits.size
     and second.visits[..first.visits.size] == first.visits
   claim if first.shows_visit(tree, then) { second.shows_visit(tree, then) }
-
-  prove later.visits == woods.visits + later.visits[woods.visits.size..]
-  prove second.visits == first.visits + visits_by(later.visits[woods.visits.size..], who)
-  prove every index in 0..first.visits.size {
-    second.visits[..index] == first.visits[..index] and second.visits[index] == first.visits[index]
-  }
 }
 
 pub spec fn other_was_at(visits: [Visit], who: Marmoset, tree: Tree, then: Int) -> Bool {
