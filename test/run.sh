@@ -44,3 +44,19 @@ expect_text "doesn't fit in the day"
 expect_text "isn't a tree"
 expect_text 'How day 1 went'
 expect_text 'You leave early'
+
+# On the last day of the busiest duel, thousands of charts and a million trees to track do no harm.
+{
+  printf 'dig d d d d d d d\ngo\nd d d d d d d d d d\n'
+  yes go | head -n 6
+  yes 'track
+track dragon
+plan' | head -n 3000
+  printf 'track '
+  yes 'a b' | head -n 500000 | tr '\n' ' '
+  printf '\ngo\n'
+} | "$PROGRAM" --seed 2 > out
+expect_text '  Day 7 '
+expect_text 'You repeat 10 of'
+expect_text 'Track one tree at a time.'
+expect_text 'of your 77.'
