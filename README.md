@@ -50,13 +50,14 @@ It ends with the totals, and with how many of each marmoset's visits the other f
   that marmoset's day, no two of its stops overlap, and a stop is refused only if it wouldn't fit.
   Each marmoset makes just the stops that it planned, at just those times, and a later day never
   changes an earlier one. How long a branch and a drink take is only tested.
-- **Your plan** (src/session.stet, src/circuit.stet). A refused line changes nothing, and only `go`
-  moves the duel on. A circuit that's repeated keeps its trees and hours. Reading your line, and
-  following the plan that you typed, are only tested.
+- **Your plan** (src/session.stet, src/circuit.stet). A refused line changes nothing, nor do `plan`
+  and `track`, and only `go` moves the duel on. A circuit that's repeated keeps its trees and hours.
+  Reading your line, and following the plan that you typed, are only tested.
 - **What the rival knows** (src/duel.stet). Its plan depends only on the grove, the seed, the day and
   its own visits, and nothing that you type changes the grove or the seed.
 - **What you know** (src/session.stet, src/main.stet). On any day, the reply to any line is the same
-  wherever the rival has gone, as long as your own visits found the same. No move follows the replay.
+  wherever the rival has gone, as long as your own visits found the same. That covers the charts and
+  the timetable's warnings. No move follows the replay.
   That the program prints nothing but the opening, those replies and the replay is only tested.
   Two things aren't hidden: the map narrows down the seed that also picks the rival's whims, and the
   time that `go` takes includes the rival's planning.
@@ -66,6 +67,10 @@ It ends with the totals, and with how many of each marmoset's visits the other f
   ends, so the rival may be digging at an untouched hole. The visits that are found for the notes
   are just those that the clues give. Putting clues and dates into words, and keeping the latest
   three, are only tested.
+- **Tracks** (src/tracks.stet). The mark for a tree, a day and a time never lies: the rival drank or
+  ended a dig at every `X`, and at no `.`. Neither mark ever changes later, and every visit that a clue
+  dates gets its `X`. That there's a `.` wherever the rules give one, drawing the chart, and summing up
+  three days are only tested.
 - **The winner** (src/duel.stet, src/replay.stet). The line that names a winner names whoever drank
   more, or a draw for equal scores, and does so exactly when all eight days were played. Putting that
   line in the replay, and printing the scores, are only tested.
@@ -75,10 +80,12 @@ in order of time is checked on every call.
 
 ## What's only tested
 - The meals of whole duels match a model in which the sap drips in, half an hour at a time.
-- For all eight days, each evening's clues, each morning's score and notes, and the meals that a
-  timetable expects are word for word those of a referee who sees both routes (src/referee.tests).
+- For all eight days, each evening's clues, each morning's score, notes and charts, and a timetable's
+  meals, warnings and repeats are word for word those of a referee who sees both routes
+  (src/referee.tests).
 - The map draws each tree where it is, with the rate and the capacity that its hole really has.
 - The replay shows every stop of both routes, with its time, its meal and its mark, and the totals.
+  It counts the visits that each marmoset found out.
 - The program prints just the opening, the replies and the replay, and its seed repeats the duel.
 - The rival learns a fixed round and beats it, and a player who reads clues as well as it does can win.
 - Typed lines are read as described, and junk is refused without a crash.
