@@ -1,7 +1,9 @@
 # Notes
 
 ## Open questions about the spec
-None.
+- Healing makes two old messages unsafe, and the ticket names neither. I kept rules 6 and 8, so a
+  chart's dots now reach only two days back from finding no hole, and a clue says "was here" for
+  "drank" where the rival may have dug a new hole. Is that wording what you want?
 
 ## Rules that must always hold
 1. A hole holds just what its fixed rate has gathered since it was dug or last drunk, up to its
@@ -18,20 +20,25 @@ None.
    mark ever changes later.
 9. Charts and warnings tell me only what my own visits and the map show.
 10. `track` and `plan` change neither my plan nor the duel.
+11. A hole heals exactly when it has been left alone for more than two days, whoever dug it.
+12. Nobody drinks from a healed hole, and a new hole starts empty.
 
 ## Other rules
 - No sap gathers at night: 18:00 runs straight on to 06:00.
 - I have the first move. The rival's day is as long as mine, but runs from 06:30 to 18:30, so we never
   reach a hole together.
 - One seed, below a million unless it's given, picks both the grove and the rival's whims.
-- A tree has at most one hole. It starts empty when the digging ends, never heals and has no owner.
+- A tree has at most one hole. It starts empty when the digging ends, and has no owner.
 - A drink empties the hole at the start of its hour. Nobody can leave some sap behind.
 - A circuit can't change during the day. A drink at a tree with no hole still takes its hour. A dig
   at a tree that has a hole still takes four, and ends with a drink.
 - A dig leaves no trace until it ends. I can drink at a tree where the rival is still digging, and
-  find the hole untouched.
-- A full hole doesn't tell when it was last emptied.
-- A clue doesn't tell a drink from the end of a dig, and only dates the latest visit.
+  find the hole untouched. Nor does a dig keep an old hole open meanwhile.
+- A full hole doesn't tell when it was last emptied. Its report is the same even where only the
+  rival can have kept it open.
+- A clue doesn't tell a drink from the end of a dig, and only dates the latest visit. If that was
+  more than two days after I last emptied the hole, the report says that the rival "was here", and
+  not that it "drank", since it may have dug a new one.
 - The notes keep the rival's three latest known visits to each tree, oldest first.
 - Both marmosets know every tree's rate and capacity from the start. The grove looks the same from
   either nest.
@@ -40,6 +47,16 @@ None.
 - The same seed and the same lines give the same duel.
 - A line that's refused leaves the plan as it was.
 
+### Healing
+- A marmoset knows of a hole if its last stop at that tree found or made one, however long ago.
+- The evening report says "No hole. It has healed over." when I find none where I knew of one. A dig
+  there is reported as any new hole is.
+- A timetable marks a stop if the hole that I know of would have healed by then, had the rival stayed
+  away. A dig goes by its end. The plan's earlier digs and unmarked drinks keep the hole open, and its
+  marked drinks don't. A marked drink's number and warnings are those of a hole that's still open.
+- The rival doesn't foresee healing. It counts on a hole until it finds it gone, and then treats the
+  tree as any other with no hole, which it may dig.
+
 ### Tracking the rival
 Here a visit is a drink from a hole, or the end of a dig, so a look that finds no hole isn't one.
 Recent days are the last three played, or all if there are fewer.
@@ -47,7 +64,8 @@ Recent days are the last three played, or all if there are fewer.
   - `X` if one of my meals dates a rival's visit there and then.
   - `.` while the sap of one of my meals there was gathering. A full hole counts for just the time
     that it takes to fill.
-  - `.` if I later found no hole there, or later finished digging its new hole.
+  - `.` if I found no hole there, or finished digging a new one, at most two days later. A hole from
+    before that may have healed.
   - `.` if the rival couldn't be there by then from its nest, or get home from there by 18:30.
   - `?` otherwise.
 - In `track` alone, a cell with an `X` on a recent day has the days with `X`, out of the days without
