@@ -3,6 +3,8 @@
 import ./circuit { Stop }
 import ./grove { Flow, Grove, Tree }
 
+const two_days = 48  // This is in half hours of daylight.
+
 // Half hours count from midnight, so 06:00 is 12.
 data Time { day: Int, half_hour: Int }
 
@@ -30,10 +32,10 @@ data Spot {
   quiet: List<Time> = [],
 }
 
-// A full hole remembers only as much as it took to fill.
+// A full hole remembers only as much as it took to fill, and bare bark only two days.
 fn Spot.stay_quiet(edit self, now: Time) {
   @quiet.push(now)
-  if @level == Int(@flow.capacity) { @quiet.remove(0) }
+  if @level == Int(@flow.capacity) or @quiet.size > two_days { @quiet.remove(0) }
 }
 
 fn Spot.drip(edit self) {

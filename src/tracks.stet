@@ -8,7 +8,7 @@ import ./grove { Grove, Marmoset, Tree, travel_hours }
 import ./notebook {
   Notebook, findings_show_absence, notebook_only_grows, other_was_at, sightings_are_true,
 }
-import ./woods { Visit }
+import ./woods { Visit, has_healed }
 
 pub table Mark | symbol: Str {
   came         | "X"
@@ -52,7 +52,7 @@ pub fn mark(notebook: Notebook, tree: Tree, day: Day, hour: Hour) -> Mark {
 fn rules_out(grove: Grove, visit: Visit, then: Tick) -> Bool {
   match visit.found {
     :sap(_) => visit.at - visit.gathering_ticks(grove) < then < visit.at
-    :no_hole | :new_hole => then < visit.at
+    :no_hole | :new_hole => then < visit.at and not has_healed(then, visit.at)
   }
 }
 

@@ -49,6 +49,12 @@ test "there was no visit before a look that found no hole, or before the hole wa
   expect marks(woods, :dragon, 1) == "..........." and marks(woods, :dragon, 2) == ".....??????"
 }
 
+test "finding no hole tells nothing of more than two days before" {
+  var woods = Woods.new(even_grove())
+  woods.visit(:player, :dragon, each(:drink, :dig), tick_at(:player, 3, 12))
+  expect marks(woods, :dragon, 1) == "?????......" and marks(woods, :dragon, 2) == "..........."
+}
+
 test "a dig that ends as late as it can is on the chart" {
   var woods = Woods.new(even_grove())
   woods.visit(:rival, :dragon, :dig, tick_at(:rival, 1, 17))

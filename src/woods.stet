@@ -1,8 +1,13 @@
 // The holes and their sap. The whole state is the list of visits, since a hole's level depends only
 // on when it was last emptied.
 import ./circuit { Action, Hour, dusk }
-import ./clock { Day, Tick, tick_at }
+import ./clock { Day, Tick, tick_at, ticks_per_day }
 import ./grove { Drops, Flow, Grove, Marmoset, Tree }
+
+pub const days_to_heal = 2
+
+// Returns whether a hole that's left alone after it was emptied has closed over by a later time.
+pub fn has_healed(emptied: Tick, at: Tick) -> Bool { at - emptied > days_to_heal * ticks_per_day }
 
 pub type Finding =
   | no_hole     // The marmoset came to drink, but nobody had dug here.
