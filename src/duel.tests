@@ -22,11 +22,13 @@ test "a duel ends after its last day" {
   expect duel.today() is none
 }
 
-// The model keeps a level for each hole, and lets the sap drip in, half an hour at a time.
+// The model keeps a level for each hole, and lets the sap drip in, half an hour at a time. It
+// also counts the half hours that each hole has been left alone.
 test "the meals match a plain model" (seed: u8, days: [(List<Wish>, List<Wish>); 8]) {
   var rng = random.new(seed)
   grove = Grove.grow(edit rng)
   var duel = Duel.new(grove, 0), levels = Map<Tree, Int>(), meals = List<(Marmoset, Tree, Int)>()
+  var idle = Map<Tree, Int>()
   for (my_wishes, their_wishes) in days {
     mine = circuit_from(:player, my_wishes)
     theirs = circuit_from(:rival, their_wishes)
@@ -37,11 +39,16 @@ test "the meals match a plain model" (seed: u8, days: [(List<Wish>, List<Wish>);
       for stop in circuit.stops {
         if stop.start + (if stop.action is :dig { 4 } else { 0 }) != half_hour / 2 { continue }
         meals.push((circuit.who, stop.tree, levels.get(stop.tree) else 0))
-        if stop.action is :dig or levels.has(stop.tree) { levels[stop.tree] = 0 }
+        if stop.action is :dig or levels.has(stop.tree) {
+          levels[stop.tree] = 0
+          idle[stop.tree] = 0
+        }
       }
 
       for tree in levels.keys() {
         levels[tree] = min(levels[tree] + grove.flow(tree).rate, grove.flow(tree).capacity)
+        idle[tree] += 1
+        if idle[tree] > 48 { _ = levels.swap_remove(tree) }
       }
     }
   }

@@ -21,7 +21,8 @@ fn Time.seen_from(self, today: Int) -> Text {
 
 data Spot {
   flow: Flow,
-  level: Int? = none,  // This is none until there's a hole.
+  level: Int? = none,  // This is none while there's no hole.
+  idle: Int = 0,       // The half hours since either marmoset emptied the hole.
   // This is the level if the rival never came, once the player knows the hole.
   believed: Int? = none,
   robbed: Time? = none,  // The rival's latest visit, if the player hasn't been back since.
@@ -30,30 +31,43 @@ data Spot {
   marks: Map<Time, Text> = Map(),  // What the player's visits have shown.
   // The half hours that the player's next visit will show to have been quiet.
   quiet: List<Time> = [],
+  quiet_if_bare: List<Time> = [],  // The same, if that visit finds no hole.
 }
 
 // A full hole remembers only as much as it took to fill, and bare bark only two days.
 fn Spot.stay_quiet(edit self, now: Time) {
   @quiet.push(now)
-  if @level == Int(@flow.capacity) or @quiet.size > two_days { @quiet.remove(0) }
+  if @level == Int(@flow.capacity) { @quiet.remove(0) }
+
+  @quiet_if_bare.push(now)
+  if @quiet_if_bare.size > two_days { @quiet_if_bare.remove(0) }
 }
 
 fn Spot.drip(edit self) {
   @level = @level.map(level => min(level + @flow.rate, @flow.capacity))
   @believed = @believed.map(level => min(level + @flow.rate, @flow.capacity))
+  @idle += 1
+  if @idle > two_days {
+    @level = none
+    @robbed = none
+  }
 }
 
 fn Spot.rival_comes(edit self, stop: Stop, now: Time) {
   if @level is none and stop.action is :drink { return }
   @level = 0
+  @idle = 0
   @robbed = now
   @quiet.clear()
+  @quiet_if_bare.clear()
 }
 
 // Returns what the player is told.
 fn Spot.player_comes(edit self, stop: Stop, now: Time) -> Text {
-  for then in @quiet { @marks[then] = "." }
+  shown = if @level is none { @quiet_if_bare } else { @quiet }
+  for then in shown { @marks[then] = "." }
   @quiet.clear()
+  @quiet_if_bare.clear()
 
   if @level is none and stop.action is :drink {
     @last_visit = "{now.date()}, no hole"
@@ -67,6 +81,7 @@ fn Spot.player_comes(edit self, stop: Stop, now: Time) -> Text {
   }
 
   @level = 0
+  @idle = 0
   @believed = 0
   @robbed = none
   @last_visit = now.date()

@@ -27,12 +27,16 @@ fn read_row(row: Str) -> List<Entry> {
   entries
 }
 
+fn is_small_meal(woods: Woods, visit: Visit) -> Bool {
+  visit.found is :sap(amount) and amount < woods.grove.flow(visit.tree).capacity
+}
+
 // Works out the marks from whoever came to the tree next, without reading any clues.
 fn true_entry(woods: Woods, visit: Visit) -> Entry {
   var mark = ""
   next = woods.visits.first_where(later => later.tree == visit.tree and later.at > visit.at)
   if next is some(other) and other.who != visit.who and visit.found is not :no_hole {
-    if other.drops() < woods.grove.flow(visit.tree).capacity { mark = "*" }
+    if is_small_meal(woods, other) { mark = "*" }
     if other.at == visit.at + 1 and visit.drops() > 0 { mark = "!" }
   }
 
@@ -59,7 +63,7 @@ fn true_exposure(woods: Woods, who: Marmoset) -> (Int, Int) {
     made += 1
     next = woods.visits.first_where(later => later.tree == visit.tree and later.at > visit.at)
       else continue
-    if next.who != who and next.drops() < woods.grove.flow(visit.tree).capacity { found += 1 }
+    if next.who != who and is_small_meal(woods, next) { found += 1 }
   }
 
   (found, made)

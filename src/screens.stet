@@ -6,7 +6,7 @@ import ./clock { Day, Tick, day_of, hour_text, last_day, sap_tick, ticks_per_day
 import ./grove { Grove, Tree }
 import ./notebook { Notebook }
 import ./tracks { Threat, threats }
-import ./woods { gathered }
+import ./woods { days_to_heal, gathered }
 
 pub fn help() -> Text {
   """
@@ -16,6 +16,7 @@ pub fn help() -> Text {
     Each day you plan a circuit, from your nest at {hour_text(dawn)} and home by {hour_text(dusk)}.
     A branch takes 1 hour, a drink {Action.drink.hours} hour, and digging a tree's hole {Action.dig.hours} hours.
     A hole fills at its tree's rate, in daylight only. Either of you can empty it.
+    Left alone for more than {days_to_heal} days, a hole heals over and its sap is lost.
 
     You move on the hour, and the rival on the half hour. A small meal tells you
     when it came, so try to get there just ahead of it. It's doing the same to you.

@@ -170,7 +170,7 @@ test "the map's numbers are what a hole gives after an hour, and after days" (se
     var woods = Woods.new(grove)
     woods.visit(:player, tree, :dig, tick_at(:player, 1, 13))
     woods.visit(:player, tree, :drink, tick_at(:player, 1, 14))
-    woods.visit(:player, tree, :drink, tick_at(:player, 8, 14))
+    woods.visit(:player, tree, :drink, tick_at(:player, 3, 14))
 
     place = place_on(drawn, tree.title)
     label = drawn.lines()[3 * place.row + 1][16 * place.column..].first_bytes(16).trim()
@@ -242,4 +242,9 @@ test "the help gives the hours that a circuit has to fit" {
   expect help().contains("from your nest at 06:00 and home by 18:00.")
   expect help()
     .contains("A branch takes 1 hour, a drink 1 hour, and digging a tree's hole 4 hours.")
+}
+
+test "the help gives the rule for healing" {
+  expect help()
+    .contains("\nLeft alone for more than 2 days, a hole heals over and its sap is lost.")
 }

@@ -12,16 +12,24 @@ fn Session.answer_to(edit self, line: Str) -> Text {
   @type_line(line).trim_prefix("\n").cut_text("\n\n").0
 }
 
-// The player makes the same round on days 3 and 4, and is robbed for it.
-fn on_day_5() -> Session {
-  var session = Session.new(2)
-  for line in ["dig a dig b", "dig e f d", "a b d f e", "a b d f e"] {
+// Plays a day with each plan.
+fn after_days(seed: u32, plans: [Str]) -> Session {
+  var session = Session.new(seed)
+  for line in plans {
     _ = session.type_line(line)
     _ = session.type_line("go")
   }
 
   session
 }
+
+// The player makes the same round on days 3 and 4, and is robbed for it.
+fn on_day_5() -> Session {
+  after_days(2, ["dig a dig b", "dig e f d", "a b d f e", "a b d f e"])
+}
+
+// Acacia's hole was finished at 11:00 on day 1, and the rival doesn't go there.
+fn on_day_3() -> Session { after_days(2, ["dig a", "rest"]) }
 
 test "go needs a plan, and then repeats it with drinks for digs" {
   var session = Session.new(1)
@@ -238,4 +246,26 @@ test "the replay counts the visits that each marmoset found out" {
 test "the help and the charts fit in 80 columns" {
   var session = on_day_5()
   expect session.type_line(each("help", "track", "track d")).lines().all(line => line.size <= 80)
+}
+
+test "a drink exactly two days later is in time" {
+  var session = on_day_3()
+  expect session.answer_to("a at 11") == "  11:00  Acacia  expect 28 drops\n  13:00  home"
+  expect session.answer_to("go")
+    == "How day 3 went:\n  11:00  Acacia  28 drops. It's full, so no telling who came."
+}
+
+test "the rival's drinks keep the player's hole open" {
+  var session = after_days(2, ["dig a dig b", "rest", "rest", "rest"])
+  _ = session.type_line("b at 9")
+  expect session.type_line("go").contains("You've drunk 65 drops.")
+}
+
+test "the rival's holes heal too" {
+  session = after_days(1, ["rest", "rest", "rest"])
+  expect session.closing().lines().filter(line => line.starts_with("      rival")) == [
+    "      rival    C~~dig~~~~~~~~~~~~~~~~~       B~~dig~~~~~~~~~~~~~~~~~          0",
+    "      rival          F~~dig~~~~~~~~~~~~~~~~~       D-          B90           90",
+    "      rival    D~~dig~~~~~~~~~~~~~~~~~       B90   B10   B10         C-     110",
+  ]
 }

@@ -1,5 +1,5 @@
-// The holes and their sap. The whole state is the list of visits, since a hole's level depends only
-// on when it was last emptied.
+// The holes and their sap. The whole state is the list of visits, since a hole's level, and whether
+// it has healed, depend only on when it was last emptied.
 import ./circuit { Action, Hour, dusk }
 import ./clock { Day, Tick, tick_at, ticks_per_day }
 import ./grove { Drops, Flow, Grove, Marmoset, Tree }
@@ -10,8 +10,8 @@ pub const days_to_heal = 2
 pub fn has_healed(emptied: Tick, at: Tick) -> Bool { at - emptied > days_to_heal * ticks_per_day }
 
 pub type Finding =
-  | no_hole     // The marmoset came to drink, but nobody had dug here.
-  | new_hole    // It dug the tree's hole, which starts empty.
+  | no_hole     // The marmoset came to drink, but nobody had dug here, or the hole had healed.
+  | new_hole    // It dug a hole, which starts empty.
   | sap(Drops)  // There was a hole already, so it drank, even if it had come to dig.
 
 // `at` is when the marmoset reached the sap, or would have if there were a hole.
@@ -40,14 +40,18 @@ pub type Woods { pub readonly grove: Grove, pub readonly visits: List<Visit> }
     (dug_at(@visits, tree) is none) == (emptied_at(@visits, tree) is none)
   }
   // Every drop is drunk at most once: all the meals from a hole never add up to more than the tree
-  // has given since the hole was dug.
+  // has given since the hole was dug. So a new hole has none of an old one's sap.
   claim every tree: Tree { drunk(@visits, tree) <= given(@grove, @visits, tree) }
 
+// Returns what's been drunk from the tree's latest hole.
 pub spec fn drunk(visits: [Visit], tree: Tree) -> Int {
-  visits.sum(visit => if visit.tree == tree and visit.found is :sap(drops) { drops } else { 0 })
+  last = visits.last() else return 0
+  if last.tree == tree and last.found is :new_hole { return 0 }
+  meal = if last.tree == tree and last.found is :sap(drops) { Int(drops) } else { 0 }
+  drunk(visits[..visits.size - 1], tree) + meal
 }
 
-// Returns what the tree gave from when its hole was dug until it was last emptied.
+// Returns what the tree gave from when its latest hole was dug until it was last emptied.
 pub spec fn given(grove: Grove, visits: [Visit], tree: Tree) -> Int {
   dug = dug_at(visits, tree) else return 0
   emptied = emptied_at(visits, tree) else return 0
@@ -105,21 +109,24 @@ pub fn Woods.visit(edit self, who: Marmoset, tree: Tree, action: Action, at: Tic
   claim @visits.last() is some(last) and last == Visit { who, tree, action, at, found: last.found }
 
   found: Finding = match last_emptied(@visits, tree) {
-    some(emptied) => :sap(gathered(@grove.flow(tree), at - emptied))
-    none => if action is :dig { :new_hole } else { :no_hole }
+    some(emptied) if not has_healed(emptied, at) => :sap(gathered(@grove.flow(tree), at - emptied))
+    else => if action is :dig { :new_hole } else { :no_hole }
   }
 
   @visits.push(Visit { who, tree, action, at, found })
 }
 
-// Sap gathers at the hole's fixed rate, up to its capacity, and a visitor drinks all of it.
+// Sap gathers at the hole's fixed rate, up to its capacity, and a visitor drinks all of it. The
+// hole lasts for 48 half hours after it was last emptied.
 pub spec fn is_right_finding(grove: Grove, earlier: [Visit], visit: Visit) -> Bool {
   flow = grove.flow(visit.tree)
   emptied = emptied_at(earlier, visit.tree)
+  is_open = emptied is some(then) and visit.at - then <= 48
   match visit.found {
-    :no_hole => emptied is none and visit.action is :drink
-    :new_hole => emptied is none and visit.action is :dig
-    :sap(drops) =>
-      emptied is some(then) and drops == min(flow.rate * (visit.at - then), flow.capacity)
+    :no_hole => not is_open and visit.action is :drink
+    :new_hole => not is_open and visit.action is :dig
+    :sap(drops) => is_open
+      and emptied is some(then)
+      and drops == min(flow.rate * (visit.at - then), flow.capacity)
   }
 }
