@@ -53,7 +53,7 @@ fn Forecast.other_distance(self, tree: Tree) -> Int {
 // Returns the chance that the other has dug a tree that's been out of sight for so long.
 fn Forecast.chance_of_hole(self, tree: Tree, unseen_ticks: Int) -> F64 {
   days = F64(max(unseen_ticks - 2 * Action.dig.hours, 0)) / F64(ticks_per_day)
-  wasted_looks = @notebook.visits.count(visit => visit.tree == tree)
+  wasted_looks = @notebook.visits.count(visit => visit.tree == tree and visit.found is :no_hole)
   daily_chance = 0.6 / F64(@other_distance(tree) + wasted_looks)
   1.0 - (1.0 - daily_chance).pow(days)
 }

@@ -41,3 +41,25 @@ test "digging is worth more near home, and early in the duel" {
   expect near > Forecast.new(notebook, 1).first_stop(:balsa, :dig, 9)
   expect near > Forecast.new(notebook, 8).first_stop(:cedar, :dig, 9)
 }
+
+test "a hole is counted on until it's found healed, and then the tree is worth digging again" {
+  var woods = Woods.new(even_grove())
+  woods.visit(:rival, :cedar, :dig, tick_at(:rival, 1, 11))
+  unaware = Forecast.new(Notebook.of(woods, :rival), 5)
+  expect unaware.first_stop(:cedar, :drink, 7) > 50.0 and unaware.first_stop(:cedar, :dig, 7) == 0.0
+
+  woods.visit(:rival, :cedar, :drink, tick_at(:rival, 4, 16))
+  aware = Forecast.new(Notebook.of(woods, :rival), 5)
+  expect aware.first_stop(:cedar, :drink, 7) == 0.0 and aware.first_stop(:cedar, :dig, 7) > 50.0
+}
+
+test "a tree whose hole has healed is worth as much as one that never had a hole" {
+  var healed = Woods.new(even_grove()), bare = Woods.new(even_grove())
+  healed.visit(:rival, :cedar, :dig, tick_at(:rival, 1, 11))
+  healed.visit(:rival, :cedar, :drink, tick_at(:rival, 4, 9))
+  bare.visit(:rival, :cedar, :drink, tick_at(:rival, 4, 9))
+
+  action = each(Action.all)
+  expect Forecast.new(Notebook.of(healed, :rival), 6).first_stop(:cedar, action, 9)
+    == Forecast.new(Notebook.of(bare, :rival), 6).first_stop(:cedar, action, 9)
+}

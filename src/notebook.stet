@@ -31,10 +31,15 @@ pub spec fn drops_in(visits: [Visit]) -> Int {
   visits.sum(visit => if visit.found is :sap(drops) { Int(drops) } else { 0 })
 }
 
-pub fn Notebook.last_emptied(self, tree: Tree) -> Tick? { last_emptied(@visits, tree) }
+// Returns when the marmoset last emptied the hole that it knows of. It knows of none if it has
+// never been to the tree, or found no hole on its last stop there.
+pub fn Notebook.last_emptied(self, tree: Tree) -> Tick? {
+  last = try @visits.last_where(visit => visit.tree == tree)
+  if last.found is :no_hole { none } else { last.at }
+}
 
-// Returns what a hole would hold at a later time if the other marmoset stayed away, or none if this
-// one knows of no hole there.
+// Returns what a hole would hold at a later time if it stayed open and the other marmoset stayed
+// away, or none if this one knows of no hole there.
 pub fn Notebook.expected(self, tree: Tree, at: Tick) -> Drops? {
   emptied = try @last_emptied(tree)
   gathered(@grove.flow(tree), at - emptied)

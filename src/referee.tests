@@ -23,7 +23,7 @@ data Spot {
   flow: Flow,
   level: Int? = none,  // This is none while there's no hole.
   idle: Int = 0,       // The half hours since either marmoset emptied the hole.
-  // This is the level if the rival never came, once the player knows the hole.
+  // This is the level if the rival never came and the hole never healed, while the player knows it.
   believed: Int? = none,
   robbed: Time? = none,  // The rival's latest visit, if the player hasn't been back since.
   last_visit: Text = "never",
@@ -71,7 +71,7 @@ fn Spot.player_comes(edit self, stop: Stop, now: Time) -> Text {
 
   if @level is none and stop.action is :drink {
     @last_visit = "{now.date()}, no hole"
-    return "No hole."
+    return if @believed.take() is none { "No hole." } else { "No hole. It has healed over." }
   }
 
   told = @describe(now.day)

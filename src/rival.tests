@@ -40,6 +40,15 @@ test "the rival digs its own holes if the player stays home" {
   expect duel.leader() == :rival
 }
 
+// A late dig seldom pays, so these are duels in which one does.
+test "the rival may dig a tree again once it has found the hole healed" {
+  visits = play_duel(u32(each(48, 55, 188)), (_, _) => Circuit.new(:player)).woods.visits
+  expect Tree.all.any(tree => {
+    findings = visits.filter(visit => visit.tree == tree and visit.found is not :sap(_))
+    findings.last_items(3).map(visit => visit.found) == [:new_hole, :no_hole, :new_hole]
+  })
+}
+
 test "a player who reads the clues as well as the rival does can win, and can lose" {
   var wins = 0
   for seed in 0..20 {

@@ -174,16 +174,14 @@ pub fn evening(notebook: Notebook, day: Day) -> Text {
 
 fn finding(notebook: Notebook, index: Size) -> Text {
   visit = notebook.visits[index]
+  hoped = notebook.before(index).expected(visit.tree, visit.at)
   clue = notebook.clue(index) else {
-    return if visit.found is :new_hole {
-      "Your hole is dug, and begins to fill."
-    } else {
-      "No hole."
-    }
+    if visit.found is :new_hole { return "Your hole is dug, and begins to fill." }
+    return if hoped is none { "No hole." } else { "No hole. It has healed over." }
   }
 
   meal = drops(visit.drops())
-  match (clue, notebook.before(index).expected(visit.tree, visit.at)) {
+  match (clue, hoped) {
     (:untouched, _) => "{meal}, untouched since your last visit."
     (:brimming, some(_)) => "{meal}. It's full, so no telling who came."
     (:brimming, none) => "The rival has dug here! {meal}, a full hole."

@@ -248,3 +248,18 @@ test "the help gives the rule for healing" {
   expect help()
     .contains("\nLeft alone for more than 2 days, a hole heals over and its sap is lost.")
 }
+
+test "a hole that the player found healed is forgotten, so the next one there is the rival's" {
+  var woods = Woods.new(even_grove())
+  woods.visit(:player, :fig, :dig, tick_at(:player, 1, 12))
+  woods.visit(:player, :fig, :drink, tick_at(:player, 4, 8))
+  woods.visit(:player, :fig, :drink, tick_at(:player, 4, 9))
+  woods.visit(:rival, :fig, :dig, tick_at(:rival, 4, 12))
+  woods.visit(:player, :fig, :drink, tick_at(:player, 4, 14))
+  expect evening(Notebook.of(woods, :player), 4) == """
+    How day 4 went:
+      08:00  Fig     No hole. It has healed over.
+      09:00  Fig     No hole.
+      14:00  Fig     The rival's hole! 15 drops, so it was here at 12:30.
+    """
+}

@@ -255,6 +255,24 @@ test "a drink exactly two days later is in time" {
     == "How day 3 went:\n  11:00  Acacia  28 drops. It's full, so no telling who came."
 }
 
+test "a drink an hour too late finds the hole healed, and the player then knows of none" {
+  var session = on_day_3()
+  _ = session.type_line("a at 12")
+  report = session.type_line("go")
+  expect report.starts_with("\nHow day 3 went:\n  12:00  Acacia  No hole. It has healed over.\n\n")
+  expect report.contains("\n  Acacia  day 3 12:00, no hole\n")
+
+  expect session.answer_to("plan")
+    == "  12:00  Acacia  look for a hole, though you know of none\n  14:00  home"
+  expect session.answer_to("go") == "How day 4 went:\n  12:00  Acacia  No hole."
+
+  _ = session.type_line("quit")
+  closing = session.closing()
+  expect closing.lines().filter(line => line.contains(" A- ")).map(line => copy line[..9])
+    == ["Day 3 you", "Day 4 you"]
+  expect closing.contains("You drank 0 drops")
+}
+
 test "the rival's drinks keep the player's hole open" {
   var session = after_days(2, ["dig a dig b", "rest", "rest", "rest"])
   _ = session.type_line("b at 9")
