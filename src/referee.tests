@@ -25,6 +25,7 @@ data Spot {
   idle: Int = 0,       // The half hours since either marmoset emptied the hole.
   // This is the level if the rival never came and the hole never healed, while the player knows it.
   believed: Int? = none,
+  neglected: Int = 0,    // The half hours since the player emptied the hole.
   robbed: Time? = none,  // The rival's latest visit, if the player hasn't been back since.
   last_visit: Text = "never",
   sightings: List<Text> = [],
@@ -46,6 +47,7 @@ fn Spot.stay_quiet(edit self, now: Time) {
 fn Spot.drip(edit self) {
   @level = @level.map(level => min(level + @flow.rate, @flow.capacity))
   @believed = @believed.map(level => min(level + @flow.rate, @flow.capacity))
+  @neglected += 1
   @idle += 1
   if @idle > two_days {
     @level = none
@@ -83,6 +85,7 @@ fn Spot.player_comes(edit self, stop: Stop, now: Time) -> Text {
   @level = 0
   @idle = 0
   @believed = 0
+  @neglected = 0
   @robbed = none
   @last_visit = now.date()
   told
@@ -103,6 +106,18 @@ fn Spot.describe(self, today: Int) -> Text {
     some(hoped) => "Only {level} of {hoped} drops! The rival drank {then.seen_from(today)}."
     none => "The rival's hole! {drops(level)}, so it was here {then.seen_from(today)}."
   }
+}
+
+fn Spot.promise(self, stop: Stop) -> Text {
+  is_marked = @neglected > two_days
+  if stop.action is :drink {
+    level = @believed else return "look for a hole, though you know of none"
+    return "expect {drops(level)}{if is_marked { ", if it hasn't healed" } else { "" }}"
+  }
+
+  dig = "dig until {sap_hour(stop)}:00"
+  if @believed is none { return dig }
+  if is_marked { "{dig}, in case it has healed" } else { "{dig}, though there's a hole already" }
 }
 
 pub type Referee {
@@ -143,21 +158,22 @@ pub fn Referee.play(edit self, mine: [Stop], theirs: [Stop]) -> Text {
   if mine.is_empty() { "You doze in your nest all day." } else { report }
 }
 
-// Returns the meals that a plan's timetable should promise, in order, each with its warnings.
+// Returns what a plan's timetable should say of each stop, in order, each with its warnings.
 pub fn Referee.promises(self, mine: [Stop]) -> List<Text> {
   var spots = copy @spots, promises = List<Text>()
   for hour in 6..18 {
     for stop in mine.filter(stop => hour == sap_hour(stop)) {
       edit spot = spots[Int(stop.tree)]
+      promises.push(
+        "  {stop.start.zero_pad(2)}:00  {stop.tree.title.pad_end(6)}  {spot.promise(stop)}"
+      )
       if stop.action is :drink {
         level = spot.believed else continue
-        promises.push(
-          "  {hour.zero_pad(2)}:00  {stop.tree.title.pad_end(6)}  expect {drops(level)}"
-        )
         promises.append(@warnings(stop, level))
       }
 
       spot.believed = 0
+      if stop.action is :dig or spot.neglected <= two_days { spot.neglected = 0 }
     }
 
     for edit spot in spots {

@@ -6,7 +6,7 @@ import ./clock { Day, Tick, day_of, hour_text, last_day, sap_tick, ticks_per_day
 import ./grove { Grove, Tree }
 import ./notebook { Notebook }
 import ./tracks { Threat, threats }
-import ./woods { days_to_heal, gathered }
+import ./woods { days_to_heal, gathered, has_healed }
 
 pub fn help() -> Text {
   """
@@ -103,17 +103,28 @@ pub fn timetable(notebook: Notebook, day: Day, circuit: Circuit) -> Text {
   if circuit.stops.is_empty() { return "  You'd stay in your nest all day." }
 
   var lines = List<Text>(), emptied = Map<Tree, Tick>()
+  var kept_open = Map<Tree, Tick>()  // This leaves out the drinks that may find the hole healed.
   for stop in circuit.stops {
     at = sap_tick(:player, day, stop)
-    last = emptied.get(stop.tree) else notebook.last_emptied(stop.tree)
+    known = notebook.last_emptied(stop.tree)
+    last = emptied.get(stop.tree) else known
+    may_have_healed = (kept_open.get(stop.tree) else known) is some(open) and has_healed(open, at)
     outlook = match (stop.action, last) {
-      (:drink, some(then)) => "expect {drops(gathered(notebook.grove.flow(stop.tree), at - then))}"
+      (:drink, some(then)) => {
+        meal = drops(gathered(notebook.grove.flow(stop.tree), at - then))
+        if may_have_healed { "expect {meal}, if it hasn't healed" } else { "expect {meal}" }
+      }
       (:drink, none) => "look for a hole, though you know of none"
+      (:dig, _) if may_have_healed => "dig until {hour_text(stop.end())}, in case it has healed"
       (:dig, some(_)) => "dig until {hour_text(stop.end())}, though there's a hole already"
       (:dig, none) => "dig until {hour_text(stop.end())}"
     }
 
     if stop.action is :dig or last is not none { emptied[stop.tree] = at }
+    if stop.action is :dig or (last is not none and not may_have_healed) {
+      kept_open[stop.tree] = at
+    }
+
     lines.push(stop_line(hour_text(stop.start), stop.tree, outlook))
     if stop.action is :drink and last is some(then) {
       lines.append(warnings(notebook, day, stop, then))

@@ -104,7 +104,10 @@ fn check_duel(seed: u32, player: fn(Duel, Day) -> Circuit) {
     mine = player(session.duel, day)
     theirs = rival.plan(session.duel.notebook(:rival), day, seed)
     timetable = session.type_line(screens.typed_form(mine))
-    promises = timetable.lines().filter(line => line.contains("expect") or line.contains("comes"))
+    promises = timetable.lines().filter(line => {
+      ["expect", "comes", "look", "until"].any(word => line.contains(word))
+    })
+
     expect promises.map(line => copy line) == referee.promises(mine.stops)
     expect timetable.contains("{referee.ending(mine.stops)}\n\nYour plan: ")
     expect session.type_line("notes").starts_with("\n{referee.notes()}\n\nYour plan: ")
@@ -126,6 +129,13 @@ fn check_duel(seed: u32, player: fn(Duel, Day) -> Circuit) {
     }
 
     expect session.type_line("go") == "\n" + screen.join("\n\n")
+
+    // A drink that's promised with no mark never finds the hole gone.
+    for line in screen[0].lines().filter(line => line.contains("No hole")) {
+      promise =
+        promises.first_where(promise => promise.starts_with(line[..17])) else panic("no such stop")
+      expect promise.ends_with("if it hasn't healed") or promise.ends_with("you know of none")
+    }
   }
 
   expect session.today() is none
@@ -227,7 +237,7 @@ test "a timetable forgets the days that are no longer recent" {
   var session = on_day_5()
   for line in ["rest", "go", "go"] { _ = session.type_line(line) }
   expect session.answer_to("d at 14") == """
-      14:00  Dragon  expect 90 drops
+      14:00  Dragon  expect 90 drops, if it hasn't healed
                      only 35 if the rival comes at 10:30, as on day 4
       16:00  home
     """
@@ -257,7 +267,8 @@ test "a drink exactly two days later is in time" {
 
 test "a drink an hour too late finds the hole healed, and the player then knows of none" {
   var session = on_day_3()
-  _ = session.type_line("a at 12")
+  expect session.answer_to("a at 12")
+    == "  12:00  Acacia  expect 28 drops, if it hasn't healed\n  14:00  home"
   report = session.type_line("go")
   expect report.starts_with("\nHow day 3 went:\n  12:00  Acacia  No hole. It has healed over.\n\n")
   expect report.contains("\n  Acacia  day 3 12:00, no hole\n")
@@ -273,9 +284,45 @@ test "a drink an hour too late finds the hole healed, and the player then knows 
   expect closing.contains("You drank 0 drops")
 }
 
+test "a plan's drink keeps the hole open only if it's in time" {
+  var session = on_day_3()
+  expect session.answer_to("a at 11, a at 14") == """
+      11:00  Acacia  expect 28 drops
+      14:00  Acacia  expect 6 drops
+      16:00  home
+    """
+  expect session.answer_to("a at 12, a at 14") == """
+      12:00  Acacia  expect 28 drops, if it hasn't healed
+      14:00  Acacia  expect 4 drops, if it hasn't healed
+      16:00  home
+    """
+  expect session.answer_to("a at 12, dig a") == """
+      12:00  Acacia  expect 28 drops, if it hasn't healed
+      13:00  Acacia  dig until 17:00, in case it has healed
+      18:00  home
+    """
+}
+
+test "a dig goes by its end, and the new hole starts empty" {
+  var session = on_day_3()
+  expect session.answer_to("dig a at 7")
+    == "  07:00  Acacia  dig until 11:00, though there's a hole already\n  12:00  home"
+  expect session.answer_to("dig a at 8, a at 14") == """
+      08:00  Acacia  dig until 12:00, in case it has healed
+      14:00  Acacia  expect 4 drops
+      16:00  home
+    """
+  expect session.answer_to("go") == """
+    How day 3 went:
+      12:00  Acacia  Your hole is dug, and begins to fill.
+      14:00  Acacia  4 drops, untouched since your last visit.
+    """
+}
+
 test "the rival's drinks keep the player's hole open" {
   var session = after_days(2, ["dig a dig b", "rest", "rest", "rest"])
-  _ = session.type_line("b at 9")
+  expect session.answer_to("b at 9")
+    .starts_with("  09:00  Balsa   expect 100 drops, if it hasn't healed\n")
   expect session.type_line("go").contains("You've drunk 65 drops.")
 }
 
