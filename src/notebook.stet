@@ -1,7 +1,7 @@
 // What one marmoset knows: its own visits, and what the size of each meal gives away.
 import ./clock { Tick }
 import ./grove { Drops, Grove, Marmoset, Tree }
-import ./woods { Visit, Woods, emptied_at, gathered, is_right_finding, last_emptied }
+import ./woods { Visit, Woods, emptied_at, gathered, has_healed, is_right_finding, last_emptied }
 
 pub type Notebook {
   pub readonly who: Marmoset,
@@ -43,6 +43,12 @@ pub fn Notebook.last_emptied(self, tree: Tree) -> Tick? {
 pub fn Notebook.expected(self, tree: Tree, at: Tick) -> Drops? {
   emptied = try @last_emptied(tree)
   gathered(@grove.flow(tree), at - emptied)
+}
+
+// Returns whether a hole that the marmoset knows of is sure to be open still, whatever the other
+// did.
+pub fn Notebook.is_surely_open(self, tree: Tree, at: Tick) -> Bool {
+  @last_emptied(tree) is some(emptied) and not has_healed(emptied, at)
 }
 
 // Returns the notebook as it was before one of its visits.

@@ -27,6 +27,7 @@ data Spot {
   believed: Int? = none,
   neglected: Int = 0,    // The half hours since the player emptied the hole.
   robbed: Time? = none,  // The rival's latest visit, if the player hasn't been back since.
+  deed: Text = "",       // What the player will be told that the rival did then.
   last_visit: Text = "never",
   sightings: List<Text> = [],
   marks: Map<Time, Text> = Map(),  // What the player's visits have shown.
@@ -57,6 +58,7 @@ fn Spot.drip(edit self) {
 
 fn Spot.rival_comes(edit self, stop: Stop, now: Time) {
   if @level is none and stop.action is :drink { return }
+  @deed = if @level is none or @neglected > two_days { "was here" } else { "drank" }
   @level = 0
   @idle = 0
   @robbed = now
@@ -103,7 +105,7 @@ fn Spot.describe(self, today: Int) -> Text {
 
   then = @robbed else return "{drops(level)}, untouched since your last visit."
   match @believed {
-    some(hoped) => "Only {level} of {hoped} drops! The rival drank {then.seen_from(today)}."
+    some(hoped) => "Only {level} of {hoped} drops! The rival {@deed} {then.seen_from(today)}."
     none => "The rival's hole! {drops(level)}, so it was here {then.seen_from(today)}."
   }
 }

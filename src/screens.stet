@@ -185,7 +185,8 @@ pub fn evening(notebook: Notebook, day: Day) -> Text {
 
 fn finding(notebook: Notebook, index: Size) -> Text {
   visit = notebook.visits[index]
-  hoped = notebook.before(index).expected(visit.tree, visit.at)
+  earlier = notebook.before(index)
+  hoped = earlier.expected(visit.tree, visit.at)
   clue = notebook.clue(index) else {
     if visit.found is :new_hole { return "Your hole is dug, and begins to fill." }
     return if hoped is none { "No hole." } else { "No hole. It has healed over." }
@@ -196,8 +197,11 @@ fn finding(notebook: Notebook, index: Size) -> Text {
     (:untouched, _) => "{meal}, untouched since your last visit."
     (:brimming, some(_)) => "{meal}. It's full, so no telling who came."
     (:brimming, none) => "The rival has dug here! {meal}, a full hole."
-    (:other_came_at(then), some(expected)) =>
-      "Only {visit.drops()} of {expected} drops! The rival drank {moment(then, visit.at)}."
+    (:other_came_at(then), some(expected)) => {
+      // If the hole could have healed by then, the rival may have dug a new one.
+      deed = if earlier.is_surely_open(visit.tree, then) { "drank" } else { "was here" }
+      "Only {visit.drops()} of {expected} drops! The rival {deed} {moment(then, visit.at)}."
+    }
     (:other_came_at(then), none) =>
       "The rival's hole! {meal}, so it was here {moment(then, visit.at)}."
   }

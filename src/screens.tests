@@ -263,3 +263,17 @@ test "a hole that the player found healed is forgotten, so the next one there is
       14:00  Fig     The rival's hole! 15 drops, so it was here at 12:30.
     """
 }
+
+test "a clue says that the rival drank only if it can't have dug a new hole" {
+  (action, hour, told) = each(
+    (Action.drink, 11, "Only 35 of 80 drops! The rival drank at 11:30."),
+    (Action.dig, 11, "Only 35 of 80 drops! The rival drank at 11:30."),
+    (Action.dig, 12, "Only 25 of 80 drops! The rival was here at 12:30."),
+  )
+
+  var woods = Woods.new(even_grove())
+  woods.visit(:player, :fig, :dig, tick_at(:player, 1, 12))
+  woods.visit(:rival, :fig, action, tick_at(:rival, 3, hour))
+  woods.visit(:player, :fig, :drink, tick_at(:player, 3, 15))
+  expect finding(Notebook.of(woods, :player), 1) == told
+}

@@ -323,7 +323,10 @@ test "the rival's drinks keep the player's hole open" {
   var session = after_days(2, ["dig a dig b", "rest", "rest", "rest"])
   expect session.answer_to("b at 9")
     .starts_with("  09:00  Balsa   expect 100 drops, if it hasn't healed\n")
-  expect session.type_line("go").contains("You've drunk 65 drops.")
+
+  report = session.type_line("go")
+  expect report.contains("Only 65 of 100 drops! The rival was here at 14:30 yesterday.")
+  expect report.contains("You've drunk 65 drops.")
 }
 
 test "the rival's holes heal too" {
