@@ -1,7 +1,10 @@
 // What one marmoset knows: its own visits, and what the size of each meal gives away.
 import ./clock { Tick }
 import ./grove { Drops, Grove, Marmoset, Tree }
-import ./woods { Visit, Woods, emptied_at, gathered, has_healed, is_right_finding, last_emptied }
+import ./woods {
+  Visit, Woods, emptied_at, gathered, has_healed, is_right_finding, last_emptied,
+  emptied_at_is_latest, visits_are_sorted,
+}
 
 pub type Notebook {
   pub readonly who: Marmoset,
@@ -142,8 +145,8 @@ pub proof fn sightings_are_true(woods: Woods, who: Marmoset, tree: Tree) {
   }
 }
 
-// Nobody came while a meal's sap was gathering, and nobody had emptied a hole that wasn't there
-// yet.
+// Nobody came while a meal's sap was gathering, and nobody emptied a hole in the two days before
+// there was none.
 pub proof fn findings_show_absence(woods: Woods, who: Marmoset, index: Size) {
   require index < Notebook.of(woods, who).visits.size
 
@@ -151,14 +154,16 @@ pub proof fn findings_show_absence(woods: Woods, who: Marmoset, index: Size) {
   claim if own.found is :sap(_) {
     nobody_came(woods.visits, own.tree, own.at - own.gathering_ticks(woods.grove), own.at)
   } else {
-    every visit in woods.visits { not (visit.empties(own.tree) and visit.at < own.at) }
+    every visit in woods.visits {
+      not (visit.empties(own.tree) and own.at - 48 <= visit.at < own.at)
+    }
   }
 
   spec position = position_of(woods.visits, who, index)
   spec earlier = woods.visits[..position]
   visits_are_sorted(woods.visits)
   nobody_came_since(woods.grove, earlier, own.tree)
-  never_emptied(earlier, own.tree)
+  emptied_at_is_latest(earlier, own.tree)
 }
 
 // Later visits take nothing out of a notebook, and change none of its sightings.
@@ -203,14 +208,6 @@ spec fn position_of(visits: [Visit], who: Marmoset, index: Int) -> Int {
   if index < visits_by(earlier, who).size { position_of(earlier, who, index) } else { earlier.size }
 }
 
-proof fn visits_are_sorted(visits: [Visit]) {
-  require every at in 1..visits.size { visits[at - 1].at <= visits[at].at }
-
-  claim every late in 0..visits.size {
-    every early in 0..late { visits[early].at <= visits[late].at }
-  }
-}
-
 // A hole was last emptied either by the marmoset's own last visit, or by a later one of the
 // other's.
 proof fn someone_emptied_it(visits: [Visit], who: Marmoset, tree: Tree) {
@@ -225,7 +222,7 @@ proof fn someone_emptied_it(visits: [Visit], who: Marmoset, tree: Tree) {
   if visits.size > 0 { someone_emptied_it(visits[..visits.size - 1], who, tree) }
 }
 
-// Once a hole is dug, every visit to its tree empties it.
+// Until a hole heals, every visit to its tree empties it.
 proof fn nobody_came_since(grove: Grove, visits: [Visit], tree: Tree) {
   require every late in 0..visits.size {
     every early in 0..late { visits[early].at <= visits[late].at }
@@ -235,17 +232,9 @@ proof fn nobody_came_since(grove: Grove, visits: [Visit], tree: Tree) {
 
   claim if emptied_at(visits, tree) is some(then) {
     every visit in visits {
-      if visit.tree == tree { visit.at <= then }
+      if visit.tree == tree { visit.at <= then or visit.at > then + 48 }
     }
   }
 
   if visits.size > 0 { nobody_came_since(grove, visits[..visits.size - 1], tree) }
-}
-
-proof fn never_emptied(visits: [Visit], tree: Tree) {
-  claim if emptied_at(visits, tree) is none {
-    every visit in visits { not visit.empties(tree) }
-  }
-
-  if visits.size > 0 { never_emptied(visits[..visits.size - 1], tree) }
 }

@@ -130,3 +130,27 @@ pub spec fn is_right_finding(grove: Grove, earlier: [Visit], visit: Visit) -> Bo
       and drops == min(flow.rate * (visit.at - then), flow.capacity)
   }
 }
+
+pub proof fn visits_are_sorted(visits: [Visit]) {
+  require every at in 1..visits.size { visits[at - 1].at <= visits[at].at }
+
+  claim every late in 0..visits.size {
+    every early in 0..late { visits[early].at <= visits[late].at }
+  }
+}
+
+pub proof fn emptied_at_is_latest(visits: [Visit], tree: Tree) {
+  require every late in 0..visits.size {
+    every early in 0..late { visits[early].at <= visits[late].at }
+  }
+
+  claim every visit in visits {
+    if visit.empties(tree) { emptied_at(visits, tree) is some(then) and visit.at <= then }
+  }
+
+  claim if emptied_at(visits, tree) is some(then) {
+    visits.any(visit => visit.empties(tree) and visit.at == then)
+  }
+
+  if visits.size > 0 { emptied_at_is_latest(visits[..visits.size - 1], tree) }
+}
