@@ -2,8 +2,8 @@
 import ./clock { Tick }
 import ./grove { Drops, Grove, Marmoset, Tree }
 import ./woods {
-  Visit, Woods, emptied_at, gathered, has_healed, is_right_finding, last_emptied,
-  emptied_at_is_latest, visits_are_sorted,
+  Visit, Woods, emptied_at, gathered, has_healed, heals_when_left_alone, is_right_finding,
+  last_emptied, emptied_at_is_latest, visits_are_sorted,
 }
 
 pub type Notebook {
@@ -164,6 +164,23 @@ pub proof fn findings_show_absence(woods: Woods, who: Marmoset, index: Size) {
   visits_are_sorted(woods.visits)
   nobody_came_since(woods.grove, earlier, own.tree)
   emptied_at_is_latest(earlier, own.tree)
+}
+
+// While a hole is sure to be open, whoever comes drinks from it. So nobody finds it healed, or digs
+// a new one.
+pub proof fn sure_holes_are_open(woods: Woods, who: Marmoset, index: Size, position: Size) {
+  require index <= Notebook.of(woods, who).visits.size and position < woods.visits.size
+
+  spec known = Notebook.of(woods, who).before(index)
+  spec visit = woods.visits[position]
+  claim if known.is_surely_open(visit.tree, visit.at)
+      and known.last_emptied(visit.tree) is some(mine)
+      and mine < visit.at {
+    visit.found is :sap(_)
+  }
+
+  visits_are_sorted(woods.visits)
+  heals_when_left_alone(woods, position)
 }
 
 // Later visits take nothing out of a notebook, and change none of its sightings.

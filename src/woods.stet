@@ -131,6 +131,36 @@ pub spec fn is_right_finding(grove: Grove, earlier: [Visit], visit: Visit) -> Bo
   }
 }
 
+// A hole heals exactly when it's been left alone for more than two days, whoever dug it: a visitor
+// drinks if anyone dug or drank there in the 48 half hours before, and otherwise gets nothing.
+pub proof fn heals_when_left_alone(woods: Woods, index: Size) {
+  require index < woods.visits.size
+
+  spec visit = woods.visits[index]
+  spec earlier = woods.visits[..index]
+  claim (visit.found is :sap(_)) == any other in earlier {
+    other.tree == visit.tree and other.found is not :no_hole and visit.at - other.at <= 48
+  }
+
+  visits_are_sorted(earlier)
+  emptied_at_is_latest(earlier, visit.tree)
+}
+
+// A new hole starts empty: no later meal there has sap from before it was dug.
+pub proof fn old_sap_is_lost(woods: Woods, dig_index: Size, meal_index: Size) {
+  require dig_index < meal_index < woods.visits.size
+
+  spec dig = woods.visits[dig_index]
+  spec meal = woods.visits[meal_index]
+  claim if dig.found is :new_hole and meal.tree == dig.tree and meal.found is :sap(drops) {
+    drops <= woods.grove.flow(dig.tree).rate * (meal.at - dig.at)
+  }
+
+  spec earlier = woods.visits[..meal_index]
+  visits_are_sorted(earlier)
+  emptied_at_is_latest(earlier, dig.tree)
+}
+
 pub proof fn visits_are_sorted(visits: [Visit]) {
   require every at in 1..visits.size { visits[at - 1].at <= visits[at].at }
 
