@@ -179,7 +179,6 @@ pub proof fn sure_holes_are_open(woods: Woods, who: Marmoset, index: Size, posit
     visit.found is :sap(_)
   }
 
-  visits_are_sorted(woods.visits)
   heals_when_left_alone(woods, position)
 }
 

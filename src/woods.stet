@@ -142,7 +142,6 @@ pub proof fn heals_when_left_alone(woods: Woods, index: Size) {
     other.tree == visit.tree and other.found is not :no_hole and visit.at - other.at <= 48
   }
 
-  visits_are_sorted(earlier)
   emptied_at_is_latest(earlier, visit.tree)
 }
 
@@ -157,7 +156,6 @@ pub proof fn old_sap_is_lost(woods: Woods, dig_index: Size, meal_index: Size) {
   }
 
   spec earlier = woods.visits[..meal_index]
-  visits_are_sorted(earlier)
   emptied_at_is_latest(earlier, dig.tree)
 }
 
