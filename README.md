@@ -13,6 +13,10 @@ ahead of you. Whoever drinks more in eight days wins, and a replay then exposes 
 Leave your nest at 06:00 and be home by 18:00. Each branch on the map takes an hour, a drink takes an
 hour, and digging a tree's hole takes four. You move on the hour, and the rival on the half hour.
 
+A hole heals once more than two days, which is 24 hours of daylight, have passed since it was dug or
+either of you last drank from it. Its sap is lost, and the tree has no hole until someone digs a new
+one. A dig counts only when it ends.
+
 | Type | To |
 |-|-|
 | `dig acacia, dig balsa` | plan a circuit, and see its timetable |
@@ -27,6 +31,8 @@ hour, and digging a tree's hole takes four. You move on the hour, and the rival 
 
 A timetable warns you where one of the rival's known visits of the last three days would shrink a
 meal, or would come just after you. It also counts the drinks that repeat your visits of yesterday.
+It adds "if it hasn't healed" to a drink, or "in case it has healed" to a dig, where the hole that you
+know of would have healed by then, had the rival stayed away.
 
 Don't get too comfortable. Here the player makes the same round on days 3 and 4:
 
@@ -44,6 +50,11 @@ It ends with the totals, and with how many of each marmoset's visits the other f
 - **Sap** (src/woods.stet). A meal is exactly what the hole's rate has gathered since it was dug or
   last drunk, up to its capacity. The hourly rate that's worked out for the map is the true one.
   Drawing the map is only tested.
+- **Healing** (src/woods.stet, src/notebook.stet). A visitor drinks exactly when either marmoset dug
+  or drank there at most two days before. Otherwise a drink finds no hole, and a dig makes a new one,
+  whose meals have no sap from before it was dug. So a hole that you know of is open for two days
+  after you last emptied it. The timetable's marks, the evening's words, and forgetting a hole that
+  was found healed are only tested.
 - **No drop is drunk twice** (src/woods.stet). The meals from a hole never add up to more than its
   tree has given since it was dug.
 - **Circuits** (src/circuit.stet, src/duel.stet). Every circuit, yours or the rival's, fits within
@@ -79,13 +90,15 @@ The proofs cover the calls that return. Nothing proves that the game can't panic
 in order of time is checked on every call.
 
 ## What's only tested
-- The meals of whole duels match a model in which the sap drips in, half an hour at a time.
+- The meals of whole duels match a model in which the sap drips in, half an hour at a time, and
+  holes heal.
 - For all eight days, each evening's clues, each morning's score, notes and charts, and a timetable's
-  meals, warnings and repeats are word for word those of a referee who sees both routes
-  (src/referee.tests).
+  stops, marks, warnings and repeats are word for word those of a referee who sees both routes
+  (src/referee.tests). A drink that's expected with no mark never finds the hole gone.
 - The map draws each tree where it is, with the rate and the capacity that its hole really has.
 - The replay shows every stop of both routes, with its time, its meal and its mark, and the totals.
   It counts the visits that each marmoset found out.
 - The program prints just the opening, the replies and the replay, and its seed repeats the duel.
 - The rival learns a fixed round and beats it, and a player who reads clues as well as it does can win.
+- The rival counts on a hole until it finds it healed, and may then dig the tree again.
 - Typed lines are read as described, and junk is refused without a crash.
