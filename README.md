@@ -47,47 +47,46 @@ The replay shows the rival coming just ahead (`!`) at Balsa, Dragon and Fig on t
 It ends with the totals, and with how many of each marmoset's visits the other found out.
 
 ## What's proved
-- **Sap** (src/woods.stet). A meal is exactly what the hole's rate has gathered since it was dug or
-  last drunk, up to its capacity. The hourly rate that's worked out for the map is the true one.
-  Drawing the map is only tested.
-- **Healing** (src/woods.stet, src/notebook.stet). A visitor drinks exactly when either marmoset dug
-  or drank there at most two days before. Otherwise a drink finds no hole, and a dig makes a new one,
-  whose meals have no sap from before it was dug. So a hole that you know of is open for two days
-  after you last emptied it. The timetable's marks, the evening's words, and forgetting a hole that
-  was found healed are only tested.
+The proofs cover what the game works out. Reading your line is only tested, and so is showing the
+results in the map, the timetable, the evening report, the notes, the charts and the replay.
+
+- **Sap** (src/woods.stet). A meal is exactly what has gathered since the hole was dug or last drunk,
+  at its tree's hourly rate and up to its capacity.
+- **Healing** (src/woods.stet, src/notebook.stet). A visitor drinks exactly when either marmoset
+  drank or ended a dig there at most two days before. Otherwise a drink finds no hole, and a dig makes
+  a new one, with none of the old sap. Which stops the timetable marks, and forgetting a hole that was
+  found healed, are only tested.
 - **No drop is drunk twice** (src/woods.stet). The meals from a hole never add up to more than its
   tree has given since it was dug.
 - **Circuits** (src/circuit.stet, src/duel.stet). Every circuit, yours or the rival's, fits within
-  that marmoset's day, no two of its stops overlap, and a stop is refused only if it wouldn't fit.
-  Each marmoset makes just the stops that it planned, at just those times, and a later day never
-  changes an earlier one. How long a branch and a drink take is only tested.
-- **Your plan** (src/session.stet, src/circuit.stet). A refused line changes nothing, nor do `plan`
-  and `track`, and only `go` moves the duel on. A circuit that's repeated keeps its trees and hours.
-  Reading your line, and following the plan that you typed, are only tested.
+  that marmoset's day, and no two of its stops overlap. A stop is refused as too early or too late
+  only if it wouldn't fit. Each marmoset makes just the stops of its circuit, at just those times, and
+  a later day never changes an earlier one. How long a branch and a drink take is only tested.
+- **Your plan** (src/session.stet, src/circuit.stet). A line that can't be read, or doesn't fit in the
+  day, changes nothing. Nor do `plan` and `track`, and only `go` moves the duel on. Turning a circuit's
+  digs into drinks keeps its trees and hours. That `go` follows the circuit that you typed, and keeps
+  it for the next day, is only tested.
 - **What the rival knows** (src/duel.stet). Its plan depends only on the grove, the seed, the day and
   its own visits, and nothing that you type changes the grove or the seed.
-- **What you know** (src/session.stet, src/main.stet). On any day, the reply to any line is the same
-  wherever the rival has gone, as long as your own visits found the same. That covers the charts and
-  the timetable's warnings. No move follows the replay.
+- **What you know** (src/session.stet, src/main.stet). No reply tells you more about the rival than
+  your own visits found, not even a chart or a warning. You can't move once you've seen the replay.
   That the program prints nothing but the opening, those replies and the replay is only tested.
-  Two things aren't hidden: the map narrows down the seed that also picks the rival's whims, and the
+  Two things aren't hidden. The map narrows down the seed, which also picks the rival's whims, and the
   time that `go` takes includes the rival's planning.
-- **Clues** (src/notebook.stet). Every meal gives a clue, and it's true. "Full" means that the hole
-  was full. "Untouched" means that nobody has emptied it since you did. Otherwise the clue has the
-  time when the other marmoset last emptied it, which was after you did. A dig only counts when it
-  ends, so the rival may be digging at an untouched hole. The visits that are found for the notes
-  are just those that the clues give. Putting clues and dates into words, and keeping the latest
-  three, are only tested.
-- **Tracks** (src/tracks.stet). The mark for a tree, a day and a time never lies: the rival drank or
-  ended a dig at every `X`, and at no `.`. Neither mark ever changes later, and every visit that a clue
-  dates gets its `X`. That there's a `.` wherever the rules give one, drawing the chart, and summing up
-  three days are only tested.
-- **The winner** (src/duel.stet, src/replay.stet). The line that names a winner names whoever drank
-  more, or a draw for equal scores, and does so exactly when all eight days were played. Putting that
-  line in the replay, and printing the scores, are only tested.
+- **Clues** (src/notebook.stet). Every meal gives a true clue. "Full" means that the hole was full.
+  "Untouched" means that nobody has emptied it since you did, though the rival may be in the middle
+  of a dig there. Any other clue has the time when the rival last emptied the hole, which was after
+  you did. The rival's known visits are just those that the clues give. Picking the latest three for
+  the notes is only tested.
+- **Tracks** (src/tracks.stet). In one tree's chart, the rival drank or ended a dig at every `X`, and
+  at no `.`. Neither mark ever changes later, and every visit that a clue dates gets its `X`. That
+  there's a `.` wherever the rules give one is only tested. So is `track` alone, where a `.` promises
+  less: the rival stayed away on the days when you can tell, but may have come on another.
+- **The winner** (src/duel.stet, src/replay.stet). After all eight days, and never before, whoever
+  drank more is named the winner, and equal scores are a draw.
 
-The proofs cover the calls that return. Nothing proves that the game can't panic. That visits happen
-in order of time is checked on every call.
+Nothing proves that the game can't crash. That visits happen in order of time is checked on every
+call.
 
 ## What's only tested
 - The meals of whole duels match a model in which the sap drips in, half an hour at a time, and
