@@ -34,3 +34,38 @@ None of these breaks a rule. The first three are gaps that NOTES.md names.
 The other named gaps hurt nobody. "Untouched" while the rival is still digging is true of the sap.
 The map does narrow down the seed (2,000 seeds gave 1,995 maps), but only a player who sets out to
 cheat gains by it, and the owner has settled that.
+
+## 2027-01-09, at 0973815: no bug found
+
+The review above took the rival's stops as given, so this one looked mostly at the rival.
+
+### What I tried
+- 4,000 duels on both this build and the last one before healing (50f9cef). The rival made the same
+  stops in both until healing changed what it had found. Its circuits all fitted in the day, it never
+  dug a hole that it knew of, and it dug a healed tree again in 46 duels.
+- 3,000 duels with a round of three trees that stays fixed, or moves earlier or later partway through.
+- A search of about 2,900 plans for a fixed round that beats the rival. The best won 38 of 200 fresh
+  duels, which is no more than point 4 above.
+- 300 games with no seed, each repeated from the seed in its replay, with plans replaced and typed
+  twice, and cut short by `quit`. The routes and meals matched. Typing a "Your plan:" line back gave
+  the same timetable.
+- Input a byte at a time, pipes that don't block, a slow reader, a folder as input, a full disk as
+  output, signals during a duel, and about 40 mistyped lines.
+
+### For the owner to decide
+None of these breaks a rule.
+1. **The rival is slow to follow a round that moves later.** Play `dig d dig b`, `dig f`, then
+   `b at 8, d at 10, f at 12` for three days and `b at 9, d at 11, f at 13` for three. Over seeds 0 to
+   299 it came just ahead 401 times on day 5, and never on days 6 to 8. With `--seed 2` it dates my
+   new visits to Balsa and Dragon on day 6, and makes the same stops on day 7. It still won all 300.
+2. **"No telling who came" can hide that nobody came.** With `--seed 2`, play `dig a`, `go`,
+   `a at 13`, `go`. The report is "28 drops. It's full, so no telling who came". But the hole took
+   all 14 hours to fill, and `track a` has a `.` for every one of them. NOTES.md allows this.
+3. **`g` isn't short for `go`.** The help says that first letters will do, of trees. `dig a dig b`
+   and then `g` replaces the plan with a look at Guava. Its timetable is shown, but a `go` after that
+   spends the day there.
+4. **The rival can dig a hole that it will never drink from.** With `--seed 3348`, play `rest` and
+   eight `go`s. It digs Cedar from 07:30 to 11:30 on the last day, and doesn't come back. It dug on
+   day 8 in only this one of the 4,000 duels.
+5. **A refusal can name an hour that won't do either.** `a at 15, b at 9` gets "You can't be at Balsa
+   before 17:00", and `a at 15, b at 17` then doesn't fit in the day.
