@@ -205,6 +205,29 @@ test "track alone sums up the last three days" {
     """
 }
 
+// The rival was at Balsa at 16:30 on day 1, which no meal of the player's showed.
+test "track alone has no plain dot where a recent day is unknown" {
+  var session = after_days(2, ["dig a dig b", "dig e f d", "a b d f e"])
+  expect session.answer_to("track") == """
+      Tree   07:30 08:30 09:30 10:30 11:30 12:30 13:30 14:30 15:30 16:30 17:30
+      Acacia     .     .    .?    .?    .?    .?    .?    .?    .?     .     .
+      Balsa      .    .?    .?    .?    .?    .?    .?    .?   1/2    .?     .
+      Cedar      ?     ?     ?     ?     ?     ?     ?     ?     ?     ?     ?
+      Dragon    .?    .?    .?    .?     ?     ?   1/1    .?    .?    .?    .?
+      Ebony      .     .   1/3     .    .?    .?    .?    .?    .?     .     .
+      Fig        .    .?    .?    .?   1/3    .?    .?    .?    .?    .?     .
+      Guava      ?     ?     ?     ?     ?     ?     ?     ?     ?     ?     ?
+    """
+}
+
+test "track alone has no mixed cell while only one day is recent" {
+  var session = after_days(2, ["dig a dig b"])
+  summary = session.answer_to("track")
+  expect not summary.contains(".?")
+  expect summary.lines()[2]
+    == "  Balsa      .     .     .     .     .     .     .     .     .     ?     ."
+}
+
 test "a timetable warns of the rival's recent visits" {
   var session = on_day_5()
   expect session.answer_to("plan") == """
