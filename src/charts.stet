@@ -1,9 +1,10 @@
 // Draws the rival's tracks. It all comes from the player's own notebook.
 import ./circuit { Hour, dawn, dusk }
 import ./clock { Day, tick_at, time_of_day }
+import ./duel { Duel }
 import ./grove { Tree }
-import ./notebook { Notebook }
-import ./tracks { Mark, first_recent_day, mark }
+import ./notebook { Notebook, other_was_at }
+import ./tracks { Mark, first_recent_day, mark, marks_are_true }
 
 const no_tracks = "You have no tracks yet."
 const column_width = 6
@@ -45,6 +46,18 @@ fn tally(notebook: Notebook, tree: Tree, today: Day, hour: Hour) -> Text {
 
   if came > 0 { return "{came}/{known}" }
   if known > 0 { Mark.stayed_away.symbol } else { Mark.unknown.symbol }
+}
+
+// A plain dot never hides a visit: the rival stayed away at that time on each of the last three
+// days.
+pub proof fn summary_dots_are_true(duel: Duel, tree: Tree, today: Day, hour: Hour, day: Day) {
+  require today - 3 <= day < today
+
+  claim if tally(duel.notebook(:player), tree, today, hour) returns "." {
+    not other_was_at(duel.woods.visits, :player, tree, tick_at(:rival, day, hour))
+  }
+
+  marks_are_true(duel, tree, day, hour)
 }
 
 fn heading(label: Str) -> Text { row(label, hour => time_of_day(tick_at(:rival, 1, hour))) }

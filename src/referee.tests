@@ -261,10 +261,12 @@ pub fn Referee.summary(self) -> Text {
       marks = @recent_days().map(day => @mark(tree, day, hour)).join("")
       cell: Text = if marks.contains("X") {
         "{marks.count("X")}/{marks.size - marks.count("?")}"
-      } else if marks.contains(".") {
+      } else if not marks.contains("?") {
         "."
-      } else {
+      } else if not marks.contains(".") {
         "?"
+      } else {
+        ".?"
       }
 
       summary.add(cell.pad_start(6))
