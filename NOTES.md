@@ -17,7 +17,7 @@
    is called untouched, the rival hasn't emptied it since I did. No meal goes without its clue.
 7. The final replay shows both routes as they happened, and whoever drank more wins.
 8. A tree's chart never lies: the rival drank or ended a dig at every `X` and at no `.`, and neither
-   mark ever changes later.
+   mark ever changes later. Nor does a plain `.` in `track` alone hide a visit on a recent day.
 9. Charts and warnings tell me only what my own visits and the map show.
 10. `track` and `plan` change neither my plan nor the duel.
 11. A hole heals exactly when it has been left alone for more than two days, whoever dug it.
@@ -69,7 +69,7 @@ Recent days are the last three played, or all if there are fewer.
   - `.` if the rival couldn't be there by then from its nest, or get home from there by 18:30.
   - `?` otherwise.
 - In `track` alone, a cell with an `X` on a recent day has the days with `X`, out of the days without
-  `?`. Otherwise it's `.` if any recent day has one, so the rival may have come on another of them.
+  `?`. Otherwise it's `.` if every recent day has `.`, `?` if every one has `?`, and else `.?`.
 - Before any day is played there are no tracks. On any day, `track` refuses more than one word after
   it, whatever the words are, and then an unknown tree.
 - A timetable takes a tree's recent `X`s as times of today. Under an "expect" line, it warns of the

@@ -25,7 +25,7 @@ one. A dig counts only when it ends.
 | `plan` | see the timetable of the plan that `go` would follow |
 | `go` | follow the plan. It's kept for the next day, with a drink in place of each dig |
 | `track balsa` | chart each day at a tree: `X` where the rival drank or ended a dig, `.` where it didn't, and `?` where you can't tell |
-| `track` | sum up the last three days for every tree. `1/2` means that the rival came on one of the two days when you can tell |
+| `track` | sum up the last three days for every tree. `1/2` means that the rival came on one of the two days when you can tell, `.` that it came on none of the three, `.?` that it stayed away on some and you can't tell on the rest, and `?` that you can't tell on any |
 | `map`, `notes`, `help` | see the grove, what you know of each tree, or the rules |
 | `quit` | skip to the replay, as the end of the input does |
 
@@ -78,10 +78,10 @@ results in the map, the timetable, the evening report, the notes, the charts and
   of a dig there. Any other clue has the time when the rival last emptied the hole, which was after
   you did. The rival's known visits are just those that the clues give. Picking the latest three for
   the notes is only tested.
-- **Tracks** (src/tracks.stet). In one tree's chart, the rival drank or ended a dig at every `X`, and
-  at no `.`. Neither mark ever changes later, and every visit that a clue dates gets its `X`. That
-  there's a `.` wherever the rules give one is only tested. So is `track` alone, where a `.` promises
-  less: the rival stayed away on the days when you can tell, but may have come on another.
+- **Tracks** (src/tracks.stet, src/charts.stet). In one tree's chart, the rival drank or ended a dig at
+  every `X`, and at no `.`. Neither mark ever changes later, and every visit that a clue dates gets
+  its `X`. Where `track` alone has a plain `.`, the rival did neither at that time on any of the last
+  three days. Its other cells, and that there's a `.` wherever the rules give one, are only tested.
 - **The winner** (src/duel.stet, src/replay.stet). After all eight days, and never before, whoever
   drank more is named the winner, and equal scores are a draw.
 

@@ -4,7 +4,7 @@ import ./clock { Day, tick_at, time_of_day }
 import ./duel { Duel }
 import ./grove { Tree }
 import ./notebook { Notebook, other_was_at }
-import ./tracks { Mark, first_recent_day, mark, marks_are_true }
+import ./tracks { first_recent_day, mark, marks_are_true }
 
 const no_tracks = "You have no tracks yet."
 const column_width = 6
@@ -31,21 +31,26 @@ pub fn summary(notebook: Notebook, today: Day) -> Text {
     lines.push(row(tree.title, hour => tally(notebook, tree, today, hour)))
   }
 
-  lines.push("\n  Of the last 3 days, this counts those when you can tell if the rival came.")
-  lines.push("  1/2 it came on 1 of 2    . it came on none    ? you can't tell on any")
+  lines.push("\n  Of the last 3 days:")
+  lines.push("  1/2  the rival came on 1 of the 2 when you can tell")
+  lines.push("    .  it came on none")
+  lines.push("   .?  it stayed away on some, and you can't tell on the rest")
+  lines.push("    ?  you can't tell on any")
   lines.join("\n")
 }
 
 fn tally(notebook: Notebook, tree: Tree, today: Day, hour: Hour) -> Text {
-  var came = 0, known = 0
+  var came = 0, stayed_away = 0, unknown = 0
   for day in first_recent_day(today)..today {
-    shown = mark(notebook, tree, day, hour)
-    if shown is :came { came += 1 }
-    if shown is not :unknown { known += 1 }
+    match mark(notebook, tree, day, hour) {
+      :came => came += 1
+      :stayed_away => stayed_away += 1
+      :unknown => unknown += 1
+    }
   }
 
-  if came > 0 { return "{came}/{known}" }
-  if known > 0 { Mark.stayed_away.symbol } else { Mark.unknown.symbol }
+  if came > 0 { return "{came}/{came + stayed_away}" }
+  if unknown == 0 { "." } else if stayed_away > 0 { ".?" } else { "?" }
 }
 
 // A plain dot never hides a visit: the rival stayed away at that time on each of the last three

@@ -192,16 +192,19 @@ test "track alone sums up the last three days" {
   var session = on_day_5()
   expect session.type_line("track").trim_prefix("\n").cut_text("\n\nYour plan").0 == """
       Tree   07:30 08:30 09:30 10:30 11:30 12:30 13:30 14:30 15:30 16:30 17:30
-      Acacia     .     .     .     .     .     .     .     .     .     .     .
-      Balsa      .   1/2     ?     ?     ?     ?     ?     ?   1/1     .     .
+      Acacia     .     .    .?    .?    .?    .?    .?    .?    .?     .     .
+      Balsa      .   1/2     ?     ?     ?     ?     ?     ?   1/1    .?     .
       Cedar      ?     ?     ?     ?     ?     ?     ?     ?     ?     ?     ?
-      Dragon     .     .     .   1/2     ?     ?   1/1     .     .     .     .
-      Ebony      .     .   1/3     .     .     .     .     .     .     .     .
-      Fig        .     .     .     .   1/2   1/2     ?     ?     ?     ?     .
+      Dragon    .?    .?    .?   1/2     ?     ?   1/1    .?    .?    .?    .?
+      Ebony      .     .   1/3     .    .?    .?    .?    .?    .?     .     .
+      Fig        .    .?    .?    .?   1/2   1/2     ?     ?     ?     ?     .
       Guava      ?     ?     ?     ?     ?     ?     ?     ?     ?     ?     ?
 
-      Of the last 3 days, this counts those when you can tell if the rival came.
-      1/2 it came on 1 of 2    . it came on none    ? you can't tell on any
+      Of the last 3 days:
+      1/2  the rival came on 1 of the 2 when you can tell
+        .  it came on none
+       .?  it stayed away on some, and you can't tell on the rest
+        ?  you can't tell on any
     """
 }
 
