@@ -355,6 +355,41 @@ test "the rival's drinks keep the player's hole open" {
   expect report.contains("You've drunk 65 drops.")
 }
 
+// Plays a day with each plan, and returns the last line of the last evening's report.
+fn last_report(plans: [Str]) -> Text {
+  var session = after_days(2, plans[..plans.size - 1])
+  _ = session.type_line(plans[plans.size - 1])
+  session.answer_to("go").cut_last('\n').1 else panic("the player stayed home")
+}
+
+// Acacia takes 14 hours to fill.
+test "a full hole is untouched if its sap has been gathering since the player emptied it" {
+  expect last_report(["dig a", "a at 13"])
+    == "  13:00  Acacia  28 drops, untouched since your last visit."
+  expect last_report(["dig a", "a at 14"])
+    == "  14:00  Acacia  28 drops. It's full, so no telling who came."
+}
+
+// The rival can be at Acacia only from 09:30 to 15:30.
+test "a full hole is untouched if the rival couldn't get there before its sap began to gather" {
+  expect last_report(["dig a", "a at 16", "rest", "a at 11"])
+    == "  11:00  Acacia  28 drops, untouched since your last visit."
+  expect last_report(["dig a", "a at 16", "rest", "a at 12"])
+    == "  12:00  Acacia  28 drops. It's full, so no telling who came."
+}
+
+test "a full hole after more than two days shows that the rival came, but dates no visit" {
+  var session = after_days(2, ["dig a dig b", "rest", "rest"])
+  _ = session.type_line("b at 14")
+  expect session.answer_to("go") == """
+    How day 4 went:
+      14:00  Balsa   100 drops. It's full, but the rival has been here since you.
+    """
+  expect session.answer_to("notes").lines()[2] == "  Balsa   day 4 14:00"
+  expect not session.answer_to("track b").contains("X")
+  expect session.closing().contains("You found out 0 of the rival's")
+}
+
 test "the rival's holes heal too" {
   session = after_days(1, ["rest", "rest", "rest"])
   expect session.closing().lines().filter(line => line.starts_with("      rival")) == [
