@@ -34,6 +34,7 @@ data Spot {
   // The half hours that the player's next visit will show to have been quiet.
   quiet: List<Time> = [],
   quiet_if_bare: List<Time> = [],  // The same, if that visit finds no hole.
+  chances: List<Time> = [],        // The rival's turns since the player emptied the hole.
 }
 
 // A full hole remembers only as much as it took to fill, and bare bark only two days.
@@ -43,6 +44,16 @@ fn Spot.stay_quiet(edit self, now: Time) {
 
   @quiet_if_bare.push(now)
   if @quiet_if_bare.size > two_days { @quiet_if_bare.remove(0) }
+}
+
+fn Spot.mark(self, tree: Tree, then: Time) -> Text {
+  (first, last) = match tree {
+    :cedar | :dragon | :guava => (7, 17)
+    :balsa | :fig => (8, 16)
+    :acacia | :ebony => (9, 15)
+  }
+
+  @marks.get(then) else if first <= then.half_hour / 2 <= last { "?" } else { "." }
 }
 
 fn Spot.drip(edit self) {
@@ -78,7 +89,7 @@ fn Spot.player_comes(edit self, stop: Stop, now: Time) -> Text {
     return if @believed.take() is none { "No hole." } else { "No hole. It has healed over." }
   }
 
-  told = @describe(now.day)
+  told = @describe(stop.tree, now.day)
   if @robbed is some(then) and @level != Int(@flow.capacity) {
     @sightings.push(then.date())
     @marks[then] = "X"
@@ -88,16 +99,25 @@ fn Spot.player_comes(edit self, stop: Stop, now: Time) -> Text {
   @idle = 0
   @believed = 0
   @neglected = 0
+  @chances.clear()
   @robbed = none
   @last_visit = now.date()
   told
 }
 
-fn Spot.describe(self, today: Int) -> Text {
+fn Spot.describe(self, tree: Tree, today: Int) -> Text {
   level = @level else return "Your hole is dug, and begins to fill."
   if level == @flow.capacity {
     if @believed is none {
       return "The rival has dug here! {drops(level)}, a full hole."
+    }
+
+    if @chances.all(then => @mark(tree, then) == ".") {
+      return "{drops(level)}, untouched since your last visit."
+    }
+
+    if @neglected > two_days {
+      return "{drops(level)}. It's full, but the rival has been here since you."
     }
 
     return "{drops(level)}. It's full, so no telling who came."
@@ -151,6 +171,7 @@ pub fn Referee.play(edit self, mine: [Stop], theirs: [Stop]) -> Text {
     }
 
     for edit spot in @spots {
+      if half_hour % 2 == 1 { spot.chances.push(now) }
       spot.stay_quiet(now)
       spot.drip()
     }
@@ -280,14 +301,7 @@ pub fn Referee.summary(self) -> Text {
 fn Referee.recent_days(self) -> List<Int> { [@day - 1, @day - 2, @day - 3].filter(day => day >= 1) }
 
 fn Referee.mark(self, tree: Tree, day: Int, hour: Int) -> Text {
-  (first, last) = match tree {
-    :cedar | :dragon | :guava => (7, 17)
-    :balsa | :fig => (8, 16)
-    :acacia | :ebony => (9, 15)
-  }
-
-  shown = @spots[Int(tree)].marks.get(Time { day, half_hour: 2 * hour + 1 })
-  shown else if first <= hour <= last { "?" } else { "." }
+  @spots[Int(tree)].mark(tree, Time { day, half_hour: 2 * hour + 1 })
 }
 
 fn sap_hour(stop: Stop) -> Int {

@@ -1,3 +1,4 @@
+import ./circuit { Hour }
 import ./grove { Tree }
 import ./helpers { Wish, circuit_from, even_grove }
 import ./referee { Referee }
@@ -152,6 +153,26 @@ test "a skilled player is told just what the referee saw" {
     u32(each(0..10)),
     (duel, day) => rival.plan(duel.notebook(:player), day, duel.seed + 100),
   )
+}
+
+// Generated circuits seldom leave one hole alone for long. This player digs a tree, and then comes
+// back once on some days, at any hour that fits.
+test "a player who comes back now and then is told just what the referee saw" (
+  seed: u32,
+  tree: Tree,
+  hours: [Hour?; 7],
+) {
+  set_time_limit(120s)
+  check_duel(seed, (_, day) => {
+    var circuit = Circuit.new(:player)
+    if day == 1 {
+      circuit.add(tree, :dig, circuit.arrival(tree.place))
+    } else if hours[day - 2] is some(hour) {
+      circuit.add(tree, :drink, hour) catch _ {}
+    }
+
+    circuit
+  })
 }
 
 test "the opening and the map command show the duel's own grove" (seed: u32) {
