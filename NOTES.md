@@ -14,11 +14,12 @@
 4. The rival learns about me only from holes that it actually visits.
 5. Until the duel ends, I learn about the rival only from holes that I actually visit.
 6. A clue never lies: if my notes say when the rival was at a hole, it was there then, and if a hole
-   is called untouched, the rival hasn't emptied it since I did. No meal goes without its clue.
+   is called untouched, the rival hasn't emptied it since I did. No meal goes without its clue. A
+   full hole's report never lies either.
 7. The final replay shows both routes as they happened, and whoever drank more wins.
 8. A tree's chart never lies: the rival drank or ended a dig at every `X` and at no `.`, and neither
    mark ever changes later. Nor does a plain `.` in `track` alone hide a visit on a recent day.
-9. Charts and warnings tell me only what my own visits and the map show.
+9. Charts, warnings and reports tell me only what my own visits and the map show.
 10. `track` and `plan` change neither my plan nor the duel.
 11. A hole heals exactly when it has been left alone for more than two days, whoever dug it.
 12. Nobody drinks from a healed hole, and a new hole starts empty.
@@ -34,8 +35,9 @@
   at a tree that has a hole still takes four, and ends with a drink.
 - A dig leaves no trace until it ends. I can drink at a tree where the rival is still digging, and
   find the hole untouched. Nor does a dig keep an old hole open meanwhile.
-- A full hole doesn't tell when it was last emptied. Its report is the same even where only the
-  rival can have kept it open.
+- A full hole dates no visit, so its report adds nothing to the notes, the charts or the replay's
+  counts. README.md gives the reports for one that I knew of, and nothing further is deduced. For one
+  that I didn't know of, it's "The rival has dug here!"
 - A clue doesn't tell a drink from the end of a dig, and only dates the latest visit. If that was
   more than two days after I last emptied the hole, the report says that the rival "was here", and
   not that it "drank", since it may have dug a new one.

@@ -34,6 +34,11 @@ meal, or would come just after you. It also counts the drinks that repeat your v
 It adds "if it hasn't healed" to a drink, or "in case it has healed" to a dig, where the hole that you
 know of would have healed by then, had the rival stayed away.
 
+A full hole doesn't tell when it was last emptied. If you knew of it, the evening report calls it
+"untouched" where the tree's chart, with this meal counted, has `.` at every time since you emptied
+it. If you emptied it more than two days before, "the rival has been here since you", or it would have
+healed. Otherwise there's "no telling who came".
+
 Don't get too comfortable. Here the player makes the same round on days 3 and 4:
 
     printf 'dig a dig b\ngo\ndig e f d\ngo\na b d f e\ngo\ngo\n' | tmp/main --seed 2

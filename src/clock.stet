@@ -25,6 +25,9 @@ pub fn sap_tick(who: Marmoset, day: Day, stop: Stop) -> Tick {
 
 pub fn day_of(tick: Tick) -> Int { tick / ticks_per_day + 1 }
 
+// The hour is by the clock of whichever marmoset acts on this tick.
+pub fn hour_of(tick: Tick) -> Hour { dawn + tick % ticks_per_day / 2 }
+
 pub fn hour_text(hour: Int) -> Text { "{hour.zero_pad(2)}:00" }
 
 pub fn time_of_day(tick: Tick) -> Text {

@@ -5,7 +5,7 @@ import ./circuit { Action, Circuit, Stop, dawn, dusk }
 import ./clock { Day, Tick, day_of, hour_text, last_day, sap_tick, ticks_per_day, time_of_day }
 import ./grove { Grove, Tree }
 import ./notebook { Notebook }
-import ./tracks { Threat, threats }
+import ./tracks { Threat, read_full_hole, threats }
 import ./woods { days_to_heal, gathered, has_healed }
 
 pub fn help() -> Text {
@@ -193,10 +193,15 @@ fn finding(notebook: Notebook, index: Size) -> Text {
   }
 
   meal = drops(visit.drops())
+  untouched = "{meal}, untouched since your last visit."
   match (clue, hoped) {
-    (:untouched, _) => "{meal}, untouched since your last visit."
-    (:brimming, some(_)) => "{meal}. It's full, so no telling who came."
-    (:brimming, none) => "The rival has dug here! {meal}, a full hole."
+    (:untouched, _) => untouched
+    (:brimming, _) => match read_full_hole(notebook, index) {
+      :dug_by_other => "The rival has dug here! {meal}, a full hole."
+      :untouched => untouched
+      :other_came => "{meal}. It's full, but the rival has been here since you."
+      :no_telling => "{meal}. It's full, so no telling who came."
+    }
     (:other_came_at(then), some(expected)) => {
       // If the hole could have healed by then, the rival may have dug a new one.
       deed = if earlier.is_surely_open(visit.tree, then) { "drank" } else { "was here" }

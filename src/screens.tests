@@ -28,7 +28,7 @@ test "the evening tells each finding, and what it gives away" {
     """
   expect evening(eventful_notebook(), 2) == """
     How day 2 went:
-      07:00  Acacia  80 drops. It's full, so no telling who came.
+      07:00  Acacia  80 drops, untouched since your last visit.
       08:00  Acacia  10 drops, untouched since your last visit.
       10:00  Balsa   The rival's hole! 55 drops, so it was here at 16:30 yesterday.
       12:00  Cedar   The rival has dug here! 80 drops, a full hole.

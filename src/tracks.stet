@@ -2,7 +2,7 @@
 //
 // Here a visit is a drink from a hole, or the end of a dig. A look that finds no hole isn't one.
 import ./circuit { Hour, dawn, dusk }
-import ./clock { Day, Tick, day_of, tick_at, ticks_per_day }
+import ./clock { Day, Tick, day_of, hour_of, tick_at, ticks_per_day }
 import ./duel { Duel }
 import ./grove { Grove, Marmoset, Tree, travel_hours }
 import ./notebook {
@@ -60,6 +60,29 @@ fn rules_out(grove: Grove, visit: Visit, then: Tick) -> Bool {
 fn is_within_reach(who: Marmoset, tree: Tree, hour: Hour) -> Bool {
   distance = travel_hours(who.nest, tree.place)
   dawn + distance <= hour <= dusk - distance
+}
+
+// What a full hole shows of the other marmoset, though it dates no visit.
+pub type FullHole =
+  | dug_by_other  // This marmoset knew of no hole here.
+  | untouched     // The chart has only dots since this marmoset emptied the hole.
+  | other_came    // Otherwise the hole would have healed since then.
+  | no_telling
+
+// `index` is the visit that found the hole full.
+pub fn read_full_hole(notebook: Notebook, index: Size) -> FullHole {
+  meal = notebook.visits[index]
+  emptied = notebook.before(index).last_emptied(meal.tree) else return :dug_by_other
+  if has_healed(emptied, meal.at) { return :other_came }
+
+  // The other marmoset acts on every second tick.
+  for then in emptied + 1..meal.at by 2 {
+    if mark(notebook, meal.tree, day_of(then), hour_of(then)) is not :stayed_away {
+      return :no_telling
+    }
+  }
+
+  :untouched
 }
 
 // The chart never lies: the rival drank or ended a dig at every X, and at no dot.
