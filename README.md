@@ -83,6 +83,9 @@ results in the map, the timetable, the evening report, the notes, the charts and
   of a dig there. Any other clue has the time when the rival last emptied the hole, which was after
   you did. The rival's known visits are just those that the clues give. Picking the latest three for
   the notes is only tested.
+- **Full holes** (src/tracks.stet). Since your last stop at that tree, the rival hasn't emptied a full
+  hole that's "untouched", has emptied one where it "has been here since you", and has dug one where
+  it "has dug here". That you get "no telling" only where the rules above give it is only tested.
 - **Tracks** (src/tracks.stet, src/charts.stet). In one tree's chart, the rival drank or ended a dig at
   every `X`, and at no `.`. Neither mark ever changes later, and every visit that a clue dates gets
   its `X`. Where `track` alone has a plain `.`, the rival did neither at that time on any of the last

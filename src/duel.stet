@@ -15,6 +15,7 @@ pub type Duel {
   pub readonly days_played: DaysPlayed = 0,
 }
   claim every visit in @woods.visits { is_in_range(visit) }
+  claim every visit in @woods.visits { visit.at % 2 == Int(visit.who) }  // They take turns.
 
 // The visitor had time to come from its nest that day, and to get back.
 pub spec fn is_in_range(visit: Visit) -> Bool {
@@ -97,6 +98,7 @@ fn Duel.follow(edit self, mine: Circuit, theirs: Circuit) {
     invariant 0 <= my_next <= mine.stops.size and 0 <= their_next <= theirs.stops.size
     invariant @woods.grove == old @woods.grove
     invariant every visit in @woods.visits { is_in_range(visit) }
+    invariant every visit in @woods.visits { visit.at % 2 == Int(visit.who) }
     invariant @woods.visits.size >= before.size and @woods.visits[..before.size] == before
     invariant follows(visits_by(@woods.visits[before.size..], :player), mine.stops[..my_next], day)
     invariant follows(

@@ -182,6 +182,41 @@ pub proof fn sure_holes_are_open(woods: Woods, who: Marmoset, index: Size, posit
   heals_when_left_alone(woods, position)
 }
 
+// If a hole still has sap more than two days after the marmoset emptied it, the other has been
+// there.
+pub proof fn other_kept_it_open(woods: Woods, who: Marmoset, index: Size) {
+  require index < Notebook.of(woods, who).visits.size
+
+  spec meal = Notebook.of(woods, who).visits[index]
+  spec known = Notebook.of(woods, who).before(index).last_emptied(meal.tree)
+  claim if meal.found is :sap(_) and known is some(mine) and meal.at - mine > 48 {
+    other_emptied(woods.visits, who, meal.tree, mine, meal.at)
+  }
+
+  spec position = position_of(woods.visits, who, index)
+  spec earlier = woods.visits[..position]
+  visits_are_sorted(woods.visits)
+  someone_emptied_it(earlier, who, meal.tree)
+  emptied_at_is_last_stop(visits_by(earlier, who), meal.tree)
+}
+
+// If there's sap where the marmoset knew of no hole, the other has dug one since its last stop
+// there.
+pub proof fn unknown_holes_are_the_others(woods: Woods, who: Marmoset, index: Size) {
+  require index < Notebook.of(woods, who).visits.size
+
+  spec notebook = Notebook.of(woods, who)
+  spec meal = notebook.visits[index]
+  spec since = last_stop_time(notebook.visits[..index], meal.tree)
+  claim if meal.found is :sap(_) and notebook.before(index).last_emptied(meal.tree) is none {
+    other_dug(woods.visits, who, meal.tree, since, meal.at)
+  }
+
+  spec earlier = woods.visits[..position_of(woods.visits, who, index)]
+  visits_are_sorted(woods.visits)
+  someone_dug_it(woods.grove, earlier, who, meal.tree, meal.at)
+}
+
 // Later visits take nothing out of a notebook, and change none of its sightings.
 pub proof fn notebook_only_grows(
   woods: Woods,
@@ -205,6 +240,23 @@ pub spec fn other_was_at(visits: [Visit], who: Marmoset, tree: Tree, then: Int) 
   any visit in visits {
     visit.who != who and visit.tree == tree and visit.at == then and visit.found is not :no_hole
   }
+}
+
+pub spec fn other_emptied(visits: [Visit], who: Marmoset, tree: Tree, from: Int, to: Int) -> Bool {
+  any visit in visits {
+    visit.who != who and visit.empties(tree) and from <= visit.at <= to
+  }
+}
+
+pub spec fn other_dug(visits: [Visit], who: Marmoset, tree: Tree, from: Int, to: Int) -> Bool {
+  any visit in visits {
+    visit.who != who and visit.tree == tree and visit.found is :new_hole and from <= visit.at <= to
+  }
+}
+
+// Returns the first dawn if there was no stop at the tree.
+pub spec fn last_stop_time(visits: [Visit], tree: Tree) -> Int {
+  visits.last_where(visit => visit.tree == tree)?.at else 0
 }
 
 spec fn nobody_came(visits: [Visit], tree: Tree, after: Int, before: Int) -> Bool {
@@ -253,4 +305,34 @@ proof fn nobody_came_since(grove: Grove, visits: [Visit], tree: Tree) {
   }
 
   if visits.size > 0 { nobody_came_since(grove, visits[..visits.size - 1], tree) }
+}
+
+proof fn emptied_at_is_last_stop(visits: [Visit], tree: Tree) {
+  claim if visits.last_where(visit => visit.tree == tree) is some(last)
+      and last.found is not :no_hole {
+    emptied_at(visits, tree) == last.at
+  }
+
+  if visits.size > 0 { emptied_at_is_last_stop(visits[..visits.size - 1], tree) }
+}
+
+// A hole that's open now is of the other's digging, if the marmoset's own visits show none.
+proof fn someone_dug_it(grove: Grove, visits: [Visit], who: Marmoset, tree: Tree, now: Int) {
+  require every late in 0..visits.size {
+    every early in 0..late { visits[early].at <= visits[late].at }
+  }
+
+  require every at, visit in visits { is_right_finding(grove, visits[..at], visit) }
+  require every visit in visits { visit.at <= now }
+
+  spec own = visits_by(visits, who).last_where(visit => visit.tree == tree)
+  claim if emptied_at(visits, tree) is some(then)
+      and now - then <= 48
+      and (own?.found else :no_hole) is :no_hole {
+    other_dug(visits, who, tree, last_stop_time(visits_by(visits, who), tree), now)
+  }
+
+  if visits.last() is some(last) {
+    someone_dug_it(grove, visits[..visits.size - 1], who, tree, last.at)
+  }
 }

@@ -6,7 +6,8 @@ import ./clock { Day, Tick, day_of, hour_of, tick_at, ticks_per_day }
 import ./duel { Duel }
 import ./grove { Grove, Marmoset, Tree, travel_hours }
 import ./notebook {
-  Notebook, findings_show_absence, notebook_only_grows, other_was_at, sightings_are_true,
+  Notebook, findings_show_absence, last_stop_time, notebook_only_grows, other_dug, other_emptied,
+  other_kept_it_open, other_was_at, sightings_are_true, unknown_holes_are_the_others,
 }
 import ./woods { Visit, has_healed }
 
@@ -74,15 +75,22 @@ pub fn read_full_hole(notebook: Notebook, index: Size) -> FullHole {
   meal = notebook.visits[index]
   emptied = notebook.before(index).last_emptied(meal.tree) else return :dug_by_other
   if has_healed(emptied, meal.at) { return :other_came }
+  if has_only_dots(notebook, meal.tree, emptied, meal.at) { :untouched } else { :no_telling }
+}
 
-  // The other marmoset acts on every second tick.
-  for then in emptied + 1..meal.at by 2 {
-    if mark(notebook, meal.tree, day_of(then), hour_of(then)) is not :stayed_away {
-      return :no_telling
+// Looks between two of the marmoset's own ticks, where the other acts on every second one.
+fn has_only_dots(notebook: Notebook, tree: Tree, after: Tick, before: Tick) -> Bool {
+  claim every then: Tick {
+    if result and after < then < before and then % 2 != after % 2 {
+      mark(notebook, tree, day_of(then), hour_of(then)) is :stayed_away
     }
   }
 
-  :untouched
+  for then in after + 1..before by 2 {
+    if mark(notebook, tree, day_of(then), hour_of(then)) is not :stayed_away { return false }
+  }
+
+  true
 }
 
 // The chart never lies: the rival drank or ended a dig at every X, and at no dot.
@@ -114,6 +122,41 @@ pub proof fn marks_are_final(duel: Duel, later: Duel, tree: Tree, day: Day, hour
   notebook_only_grows(duel.woods, later.woods, :player, tree, then)
   sightings_are_true(later.woods, :player, tree)
   ruling_out_is_sound(later, tree, then)
+}
+
+// A full hole's report never lies about what the rival did after the player's last stop there.
+pub proof fn full_holes_are_read_truly(duel: Duel, index: Size) {
+  require index < duel.notebook(:player).visits.size
+
+  spec notebook = duel.notebook(:player)
+  spec visits = duel.woods.visits
+  spec meal = notebook.visits[index]
+  spec since = last_stop_time(notebook.visits[..index], meal.tree)
+  claim if meal.found is :sap(_) and read_full_hole(notebook, index) returns reading {
+    match reading {
+      :dug_by_other => other_dug(visits, :player, meal.tree, since, meal.at)
+      :untouched => not other_emptied(visits, :player, meal.tree, since, meal.at)
+      :other_came => other_emptied(visits, :player, meal.tree, since, meal.at)
+      :no_telling => true
+    }
+  }
+
+  unknown_holes_are_the_others(duel.woods, :player, index)
+  other_kept_it_open(duel.woods, :player, index)
+  if notebook.before(index).last_emptied(meal.tree) is some(emptied) {
+    dots_show_absence(duel, meal.tree, emptied, meal.at)
+  }
+}
+
+proof fn dots_show_absence(duel: Duel, tree: Tree, after: Tick, before: Tick) {
+  require after % 2 == 0 and before % 2 == 0
+
+  spec is_dotted = has_only_dots(duel.notebook(:player), tree, after, before)
+  claim every visit in duel.woods.visits {
+    if is_dotted and visit.who is :rival and after <= visit.at <= before { not visit.empties(tree) }
+  } by {
+    marks_are_true(duel, tree, day_of(visit.at), hour_of(visit.at))
+  }
 }
 
 proof fn ruling_out_is_sound(duel: Duel, tree: Tree, then: Tick) {
