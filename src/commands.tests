@@ -15,6 +15,10 @@ expect outcome("a b d g") == "drink acacia 7, drink balsa 9, drink dragon 11, dr
 expect outcome("dig e f") == "dig ebony 7, drink fig 12"
 expect outcome("Drink Fig at 09:00,d 13 d") == "drink fig 9, drink dragon 13, drink dragon 14"
 
+expect outcome("gu") == "drink guava 9" and outcome("g at 9") == "drink guava 9"
+expect outcome("drink g") == "drink guava 9" and outcome("dig g") == "dig guava 9"
+expect outcome("g f") == "drink guava 9, drink fig 11" and parse("track g") == :track(:guava)
+
 expect outcome("oak") == "\"oak\" isn't a tree. Type help to see how to plan a circuit."
 expect outcome("a dig") == "Say which tree, as in \"dig fig\"."
 expect outcome("fig at") == "Say at what hour, as in \"fig at 14\"."

@@ -79,6 +79,17 @@ test "a line that isn't a new plan keeps the plan and the day" {
   expect reply.contains("Your plan: dig fig at 8") and session.today() == 1
 }
 
+test "g by itself is refused, with or without a plan" {
+  line = each("g", " G, ")
+  refusal = "\nType go to follow your plan, or guava to drink there.\n\n"
+  var session = Session.new(2)
+  expect session.type_line(line) == "{refusal}Type a circuit, such as: dig acacia, dig balsa"
+
+  _ = session.type_line("dig a dig b")
+  expect session.type_line(line)
+    .starts_with("{refusal}Your plan: dig acacia at 7, dig balsa at 12\n")
+}
+
 // The two rivals have different whims, so they take different routes through the same grove.
 test "the player is told nothing about where the rival went, but by meals" (
   seeds: (u32, u32),
