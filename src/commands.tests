@@ -1,4 +1,5 @@
 import ./helpers { Wish, circuit_from }
+import ./screens
 
 // Returns the stops that a line plans, or what the player is told is wrong with it.
 fn outcome(line: Str) -> Text {
@@ -43,6 +44,21 @@ test "any circuit can be typed" (wishes: List<Wish>) {
   line =
     circuit.stops.map(stop => "{stop.action.name} {stop.tree.title} at {stop.start}").join(", ")
   expect parse(if line.is_empty() { "rest" } else { line }) == :plan(circuit)
+}
+
+// The commands are read from the help, so that a new one is covered too.
+test "a command that's cut short is never taken for a new plan" {
+  names = screens.help().replace(",", " ").words().filter(word => outcome(word) == "not a plan")
+  expect ["plan", "go", "track", "map", "notes", "help", "quit"].all(name => names.has(name))
+
+  for name in names {
+    for size in 1..name.size {
+      for line in [copy name[..size], " {name[..size].upper_ascii()}, "] {
+        command = parse(line) catch _ { continue }
+        expect command is not :plan(_)
+      }
+    }
+  }
 }
 
 test "no line causes a panic, or gets control characters echoed" (line: Text) {
