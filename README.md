@@ -20,7 +20,7 @@ one. A dig counts only when it ends.
 | Type | To |
 |-|-|
 | `dig acacia, dig balsa` | plan a circuit, and see its timetable |
-| `dig e f at 13 d` | do the same with first letters. A tree by itself is a drink, and `at` waits for that hour |
+| `dig e f at 13 d` | do the same with first letters. A tree by itself is a drink, and `at` waits for that hour. A line of just `g` is refused, since it could mean `go` or Guava |
 | `rest` | plan to stay home |
 | `plan` | see the timetable of the plan that `go` would follow |
 | `go` | follow the plan. It's kept for the next day, with a drink in place of each dig |

@@ -12,6 +12,7 @@ pub type Mistake =
   | missing_time
   | bad_time(Text)
   | several_tracks
+  | go_or_guava
   | misfit(Misfit)
 
 pub fn parse(line: Str) -> Command {
@@ -22,6 +23,7 @@ pub fn parse(line: Str) -> Command {
     "" => :blank
     "plan" => :show_plan
     "go" => :go
+    "g" => fail Mistake.go_or_guava
     "map" => :map
     "notes" => :notes
     "help" | "?" => :help
@@ -78,6 +80,7 @@ pub fn Mistake.message(self) -> Text {
     :bad_time(word) =>
       "{quoted(word)} won't do. You move on the hour, as in \"at 9\" or \"at 14:00\"."
     :several_tracks => "Track one tree at a time."
+    :go_or_guava => "Type go to follow your plan, or guava to drink there."
     :misfit(:too_early(tree, earliest)) => if earliest < dusk {
       "You can't be at {tree.title} before {hour_text(earliest)}."
     } else {
