@@ -33,6 +33,14 @@ expect outcome("dig a dig b d")
 
 expect outcome("a 16 g 17") == "That doesn't fit in the day: you can't reach Guava before dusk."
 
+test "a refusal names the earliest hour only if the stop would fit then" {
+  expect outcome("a at 13, b at 9") == "You can't be at Balsa before 15:00."
+  expect outcome("a at 15, b at 9")
+    == "That doesn't fit in the day: after Balsa you'd be 2 hours late home."
+  expect outcome("a at 13, dig b at 9")
+    == "That doesn't fit in the day: after Balsa you'd be 3 hours late home."
+}
+
 expect parse("track balsa") == :track(:balsa) and parse(" TRACK, Dr") == :track(:dragon)
 expect parse("track") == :track(none)
 expect outcome("track oak") == outcome("oak") and outcome("track dig").contains("isn't a tree")
