@@ -87,6 +87,11 @@ pub fn Circuit.add(edit self, tree: Tree, action: Action, start: Int) {
   claim if succeeds { @stops == old @stops + [Stop { tree, action, start }] }
   claim if fails { @stops == old @stops }
 
+  // If a refusal names an hour, the same stop would be accepted at that hour.
+  claim if fails Misfit.too_early(_, hour) {
+    dawn <= hour <= dusk and fits_in_day(@who, @stops + [Stop { tree, action, start: hour }])
+  }
+
   earliest = @arrival(tree.place)
   if start < earliest { fail Misfit.too_early(tree, earliest) }
 

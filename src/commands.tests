@@ -54,6 +54,35 @@ test "any circuit can be typed" (wishes: List<Wish>) {
   expect parse(if line.is_empty() { "rest" } else { line }) == :plan(circuit)
 }
 
+test "a stop that's too early is refused with advice that holds" (wishes: List<Wish>) {
+  stops = circuit_from(:player, wishes).stops
+  for count in 0..=stops.size {
+    var before = Circuit.new(:player), line = ""
+    for stop in stops[..count] {
+      before.add(stop.tree, stop.action, stop.start)
+      line.add("{stop.action.name} {stop.tree.name} at {stop.start}, ")
+    }
+
+    for tree in Tree.all {
+      for action in Action.all {
+        next = "{line}{action.name} {tree.name}"
+        soonest = before.arrival(tree.place)
+        retried = outcome("{next} at {soonest}")
+        is_accepted = retried.ends_with("{action.name} {tree.name} {soonest}")
+        advice: Text = if soonest >= 18 {
+          "That doesn't fit in the day: you can't reach {tree.title} before dusk."
+        } else if is_accepted {
+          "You can't be at {tree.title} before {soonest.zero_pad(2)}:00."
+        } else {
+          retried
+        }
+
+        for hour in 0..soonest { expect outcome("{next} at {hour}") == advice }
+      }
+    }
+  }
+}
+
 // The commands are read from the help, so that a new one is covered too.
 test "a command that's cut short is never taken for a new plan" {
   names = screens.help().replace(",", " ").words().filter(word => outcome(word) == "not a plan")
