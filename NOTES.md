@@ -23,6 +23,7 @@
 10. `track` and `plan` change neither my plan nor the duel.
 11. A hole heals exactly when it has been left alone for more than two days, whoever dug it.
 12. Nobody drinks from a healed hole, and a new hole starts empty.
+13. If I'm told that I can't be at a tree before some hour, that stop is accepted at that hour.
 
 ## Other rules
 - No sap gathers at night: 18:00 runs straight on to 06:00.
@@ -48,6 +49,9 @@
   has no winner.
 - The same seed and the same lines give the same duel.
 - A line that's refused leaves the plan as it was.
+- A stop that's typed too early is judged from the earliest hour that I could be there, whatever
+  stops follow it. If that's dusk or later, I "can't reach" the tree "before dusk". Otherwise I'm told
+  that hour if the stop would fit then, and else how late home it would make me.
 
 ### Healing
 - A marmoset knows of a hole if its last stop at that tree found or made one, however long ago.

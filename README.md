@@ -65,8 +65,10 @@ results in the map, the timetable, the evening report, the notes, the charts and
   tree has given since it was dug.
 - **Circuits** (src/circuit.stet, src/duel.stet). Every circuit, yours or the rival's, fits within
   that marmoset's day, and no two of its stops overlap. A stop is refused as too early or too late
-  only if it wouldn't fit. Each marmoset makes just the stops of its circuit, at just those times, and
-  a later day never changes an earlier one. How long a branch and a drink take is only tested.
+  only if it wouldn't fit. If you can't be at a tree before some hour, that stop is accepted at that
+  hour. Each marmoset makes just the stops of its circuit, at just those times, and a later day never
+  changes an earlier one. How long a branch and a drink take is only tested, and so is which refusal
+  you get.
 - **Your plan** (src/session.stet, src/circuit.stet). A line that can't be read, or doesn't fit in the
   day, changes nothing. Nor do `plan` and `track`, and only `go` moves the duel on. Turning a circuit's
   digs into drinks keeps its trees and hours. That `go` follows the circuit that you typed, and keeps

@@ -57,7 +57,8 @@ spec fn finish(stop: Stop) -> Int {
 }
 
 pub type Misfit =
-  | too_early(tree: Tree, earliest: Int)  // The marmoset can't be at the tree so soon.
+  | too_early(tree: Tree, earliest: Int)  // The stop would fit, but not so soon.
+  | out_of_reach(Tree)                    // It's too soon, and the marmoset can't come before dusk.
   | too_late(tree: Tree, home_at: Int)    // After this stop, it would get home after dusk.
 
 // Returns the circuit of a marmoset that stays in its nest.
@@ -93,10 +94,11 @@ pub fn Circuit.add(edit self, tree: Tree, action: Action, start: Int) {
   }
 
   earliest = @arrival(tree.place)
-  if start < earliest { fail Misfit.too_early(tree, earliest) }
+  if start < earliest and earliest >= dusk { fail Misfit.out_of_reach(tree) }
 
-  home_at = start + action.hours + travel_hours(tree.place, @who.nest)
+  home_at = max(start, earliest) + action.hours + travel_hours(tree.place, @who.nest)
   if home_at > dusk { fail Misfit.too_late(tree, home_at) }
+  if start < earliest { fail Misfit.too_early(tree, earliest) }
 
   @stops.push(Stop { tree, action, start })
 }

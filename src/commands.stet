@@ -81,11 +81,10 @@ pub fn Mistake.message(self) -> Text {
       "{quoted(word)} won't do. You move on the hour, as in \"at 9\" or \"at 14:00\"."
     :several_tracks => "Track one tree at a time."
     :go_or_guava => "Type go to follow your plan, or guava to drink there."
-    :misfit(:too_early(tree, earliest)) => if earliest < dusk {
+    :misfit(:too_early(tree, earliest)) =>
       "You can't be at {tree.title} before {hour_text(earliest)}."
-    } else {
+    :misfit(:out_of_reach(tree)) =>
       "That doesn't fit in the day: you can't reach {tree.title} before dusk."
-    }
     :misfit(:too_late(tree, home_at)) => "That doesn't fit in the day: after {tree.title} you'd be {(home_at - dusk).with_noun("hour", "hours")} late home."
   }
 }
