@@ -91,8 +91,8 @@ test "a command that's cut short is never taken for a new plan" {
   for name in names {
     for size in 1..name.size {
       for line in [copy name[..size], " {name[..size].upper_ascii()}, "] {
-        command = parse(line) catch _ { continue }
-        expect command is not :plan(_)
+        is_plan = (parse(line) is :plan(_)) catch _ { false }
+        expect not is_plan
       }
     }
   }
