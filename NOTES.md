@@ -1,9 +1,7 @@
 # Notes
 
 ## Open questions about the spec
-- Healing makes two old messages unsafe, and the ticket names neither. I kept rules 6 and 8, so a
-  chart's dots now reach only two days back from finding no hole, and a clue says "was here" for
-  "drank" where the rival may have dug a new hole. Is that wording what you want?
+None.
 
 ## Rules that must always hold
 1. A hole holds just what its fixed rate has gathered since it was dug or last drunk, up to its
