@@ -195,7 +195,6 @@ pub proof fn other_kept_it_open(woods: Woods, who: Marmoset, index: Size) {
 
   spec position = position_of(woods.visits, who, index)
   spec earlier = woods.visits[..position]
-  visits_are_sorted(woods.visits)
   someone_emptied_it(earlier, who, meal.tree)
   emptied_at_is_last_stop(visits_by(earlier, who), meal.tree)
 }
@@ -213,7 +212,6 @@ pub proof fn unknown_holes_are_the_others(woods: Woods, who: Marmoset, index: Si
   }
 
   spec earlier = woods.visits[..position_of(woods.visits, who, index)]
-  visits_are_sorted(woods.visits)
   someone_dug_it(woods.grove, earlier, who, meal.tree, meal.at)
 }
 
