@@ -85,9 +85,10 @@ results in the map, the timetable, the evening report, the notes, the charts and
   of a dig there. Any other clue has the time when the rival last emptied the hole, which was after
   you did. The rival's known visits are just those that the clues give. Picking the latest three for
   the notes is only tested.
-- **Full holes** (src/tracks.stet). Since your last stop at that tree, the rival hasn't emptied a full
-  hole that's "untouched", has emptied one where it "has been here since you", and has dug one where
-  it "has dug here". That you get "no telling" only where the rules above give it is only tested.
+- **Full holes** (src/tracks.stet). A full hole's report never lies. "Untouched" means that the rival
+  hasn't emptied it since your last stop there, "has been here since you" that it has, and "has dug
+  here" that it has dug a new hole since then. That you're told all that the rules above give, and
+  no more, is only tested.
 - **Tracks** (src/tracks.stet, src/charts.stet). In one tree's chart, the rival drank or ended a dig at
   every `X`, and at no `.`. Neither mark ever changes later, and every visit that a clue dates gets
   its `X`. Where `track` alone has a plain `.`, the rival did neither at that time on any of the last
@@ -110,4 +111,5 @@ call.
 - The program prints just the opening, the replies and the replay, and its seed repeats the duel.
 - The rival learns a fixed round and beats it, and a player who reads clues as well as it does can win.
 - The rival counts on a hole until it finds it healed, and may then dig the tree again.
-- Typed lines are read as described, and junk is refused without a crash.
+- Typed lines are read as described, and junk is refused without a crash. A command that's cut short
+  never replaces your plan.
