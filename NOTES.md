@@ -4,66 +4,59 @@
 None.
 
 ## Rules that must always hold
-1. A hole holds just what its fixed rate has gathered since it was dug or last drunk, up to its
-   capacity.
-2. Every drop is drunk at most once.
+1. A hole starts empty, and holds just what its fixed rate has gathered since it was dug or last
+   drunk, up to its capacity. Every drop is drunk at most once.
+2. A hole heals exactly when it has been left alone for more than two days, whoever dug it, and nobody
+   drinks from a healed hole.
 3. Every circuit, mine or the rival's, fits within the day, with its travel, its digging and the way
    home.
 4. The rival learns about me only from holes that it actually visits.
-5. Until the duel ends, I learn about the rival only from holes that I actually visit.
+5. Until the duel ends, I learn about the rival only from holes that I actually visit, and from the
+   map. That goes for charts, warnings and reports alike.
 6. A clue never lies: if my notes say when the rival was at a hole, it was there then, and if a hole
    is called untouched, the rival hasn't emptied it since I did. No meal goes without its clue. A
    full hole's report never lies either.
-7. The final replay shows both routes as they happened, and whoever drank more wins.
-8. A tree's chart never lies: the rival drank or ended a dig at every `X` and at no `.`, and neither
+7. A tree's chart never lies: the rival drank or ended a dig at every `X` and at no `.`, and neither
    mark ever changes later. Nor does a plain `.` in `track` alone hide a visit on a recent day.
-9. Charts, warnings and reports tell me only what my own visits and the map show.
-10. `track` and `plan` change neither my plan nor the duel.
-11. A hole heals exactly when it has been left alone for more than two days, whoever dug it.
-12. Nobody drinks from a healed hole, and a new hole starts empty.
-13. If I'm told that I can't be at a tree before some hour, that stop is accepted at that hour.
+8. `track` and `plan` change neither my plan nor the duel.
+9. If I'm told that I can't be at a tree before some hour, that stop is accepted at that hour.
+10. The final replay shows both routes as they happened, and whoever drank more wins.
 
 ## Other rules
+### The duel
 - No sap gathers at night: 18:00 runs straight on to 06:00.
 - I have the first move. The rival's day is as long as mine, but runs from 06:30 to 18:30, so we never
   reach a hole together.
-- One seed, below a million unless it's given, picks both the grove and the rival's whims.
-- A tree has at most one hole. It starts empty when the digging ends, and has no owner.
+- One seed, from 0 to 4294967295, picks both the grove and the rival's whims. It's below a million
+  unless it's given.
+- Both marmosets know every tree's rate and capacity from the start. The grove looks the same from
+  either nest.
+- A tree has at most one hole, which has no owner.
 - A drink empties the hole at the start of its hour. Nobody can leave some sap behind.
 - A circuit can't change during the day. A drink at a tree with no hole still takes its hour. A dig
   at a tree that has a hole still takes four, and ends with a drink.
-- A dig leaves no trace until it ends. I can drink at a tree where the rival is still digging, and
-  find the hole untouched. Nor does a dig keep an old hole open meanwhile.
-- A full hole dates no visit, so its report adds nothing to the notes, the charts or the replay's
-  counts. README.md gives the reports for one that I knew of, and nothing further is deduced. For one
-  that I didn't know of, it's "The rival has dug here!"
+- The rival's score is hidden until the replay.
+
+### Refusals
+- A stop that's typed too early is judged from the earliest hour that I could be there, whatever
+  stops follow it. If that's dusk or later, I "can't reach" the tree "before dusk". Otherwise I'm told
+  that hour if the stop would fit then, and else how late home it would make me.
+- On any day, `track` refuses more than one word after it, whatever the words are, and then an unknown
+  tree.
+
+### Reports and notes
+- A marmoset knows of a hole if its last stop at that tree found or made one, however long ago.
+- The evening report says "No hole. It has healed over." when I come to drink and find none where I
+  knew of one. A full hole that I didn't know of gets "The rival has dug here!"
 - A clue doesn't tell a drink from the end of a dig, and only dates the latest visit. If that was
   more than two days after I last emptied the hole, the report says that the rival "was here", and
   not that it "drank", since it may have dug a new one.
 - The notes keep the rival's three latest known visits to each tree, oldest first.
-- Both marmosets know every tree's rate and capacity from the start. The grove looks the same from
-  either nest.
-- The rival's score is hidden until the replay. Equal scores are a draw, and a duel that's left early
-  has no winner.
-- The same seed and the same lines give the same duel.
-- A line that's refused leaves the plan as it was.
-- A stop that's typed too early is judged from the earliest hour that I could be there, whatever
-  stops follow it. If that's dusk or later, I "can't reach" the tree "before dusk". Otherwise I'm told
-  that hour if the stop would fit then, and else how late home it would make me.
 
-### Healing
-- A marmoset knows of a hole if its last stop at that tree found or made one, however long ago.
-- The evening report says "No hole. It has healed over." when I find none where I knew of one. A dig
-  there is reported as any new hole is.
-- A timetable marks a stop if the hole that I know of would have healed by then, had the rival stayed
-  away. A dig goes by its end. The plan's earlier digs and unmarked drinks keep the hole open, and its
-  marked drinks don't. A marked drink's number and warnings are those of a hole that's still open.
-- The rival doesn't foresee healing. It counts on a hole until it finds it gone, and then treats the
-  tree as any other with no hole, which it may dig.
-
-### Tracking the rival
+### Charts and the replay
 Here a visit is a drink from a hole, or the end of a dig, so a look that finds no hole isn't one.
 Recent days are the last three played, or all if there are fewer.
+- Before any day is played there are no tracks.
 - In a tree's chart, the first mark that applies wins, and nothing further is deduced:
   - `X` if one of my meals dates a rival's visit there and then.
   - `.` while the sap of one of my meals there was gathering. A full hole counts for just the time
@@ -72,14 +65,16 @@ Recent days are the last three played, or all if there are fewer.
     before that may have healed.
   - `.` if the rival couldn't be there by then from its nest, or get home from there by 18:30.
   - `?` otherwise.
-- In `track` alone, a cell with an `X` on a recent day has the days with `X`, out of the days without
-  `?`. Otherwise it's `.` if every recent day has `.`, `?` if every one has `?`, and else `.?`.
-- Before any day is played there are no tracks. On any day, `track` refuses more than one word after
-  it, whatever the words are, and then an unknown tree.
-- A timetable takes a tree's recent `X`s as times of today. Under an "expect" line, it warns of the
+- The replay's count of what was found out is of the visits that one of the other's meals dates, and
+  it says "visits" even of one. A dig and a drink that starts as it ends are two visits, and one meal
+  dates both.
+
+### Timetables
+- In judging whether a hole may have healed by a stop, the plan's earlier digs and unmarked drinks
+  keep it open, and its marked drinks don't. A marked drink's number and warnings are those of a hole
+  that's still open.
+- A tree's recent `X`s are taken as times of today. Under an "expect" line, a timetable warns of the
   latest time before my stop if a visit then would shrink my meal, and then of one half an hour after
   my stop. Where several days share a time, it names the latest.
-- A timetable counts the plan's drinks that have the tree and time of one of my visits yesterday,
-  unless there are none. A planned dig never counts, even at a tree that has a hole.
-- The replay counts each marmoset's visits, and those that one of the other's meals dates, in words
-  that never vary. A dig and a drink that starts as it ends are two visits, and one meal dates both.
+- A repeat is a planned drink that has the tree and time of one of my visits yesterday. A planned dig
+  never counts, even at a tree that has a hole. With no repeats, the count is left out.
