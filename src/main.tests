@@ -13,6 +13,18 @@ test "a seed chooses the grove" with scenarios {
   })
 }
 
+test "the greatest seed is accepted, and the next is refused" with scenarios {
+  with_game(() => {
+    opening = Session.new(4294967295).opening()
+    expect run_command("--seed 4294967295")
+      == CommandResult { stdout: "{opening}\n\nYou leave before the first dawn.\n" }
+
+    refused = run_command("--seed 4294967296")
+    expect refused.exit_code == 2
+    expect refused.stderr.contains("--seed must be from 0 to 4294967295")
+  })
+}
+
 test "a duel ends after eight days, whatever else is typed" with scenarios {
   with_game(() => {
     ended = run_command("--seed 1", input: "dig a dig b\r\n" + "go\r\n".repeat(12))

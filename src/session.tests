@@ -430,3 +430,54 @@ test "the rival's holes heal too" {
     "      rival    D~~dig~~~~~~~~~~~~~~~~~       B90   B10   B10         C-     110",
   ]
 }
+
+test "a drink that starts as its dig ends finds nothing yet" {
+  var session = Session.new(2)
+  expect session.answer_to("dig a a") == """
+      07:00  Acacia  dig until 11:00
+      11:00  Acacia  expect 0 drops
+      13:00  home
+    """
+  expect session.answer_to("go") == """
+    How day 1 went:
+      11:00  Acacia  Your hole is dug, and begins to fill.
+      11:00  Acacia  0 drops, untouched since your last visit.
+    """
+  expect session.type_line("plan").contains("\nYour plan: acacia at 7, acacia at 11\n")
+}
+
+test "no sap gathers at night" {
+  expect last_report(["dig a at 13", "a at 7"])
+    == "  07:00  Acacia  4 drops, untouched since your last visit."
+}
+
+test "a dig ends in a drink from a hole that the player didn't know of" {
+  expect last_report(["rest", "dig d"])
+    == "  11:00  Dragon  The rival's hole! 35 drops, so it was here at 07:30."
+  expect after_days(2, ["rest", "dig d"]).closing().contains("Day 2 you   D~~dig~~~~~~~~~~~~~~35* ")
+}
+
+test "the rival comes just ahead once, and leaves one drop" {
+  var session = after_days(159, ["dig a", "a at 13", "a at 13"])
+  _ = session.type_line("a at 13")
+  expect session.answer_to("go")
+    == "How day 4 went:\n  13:00  Acacia  Only 1 of 16 drops! The rival drank at 12:30."
+
+  _ = session.type_line("quit")
+  expect session.closing().contains("\nThe rival drank 748 drops, and came just ahead 1 time.\n")
+}
+
+test "a refusal says what's wrong, and keeps the plan" {
+  (line, refusal) = each(
+    ("a 16 g", "That doesn't fit in the day: after Guava you'd be 7 hours late home."),
+    ("a 13 g 14", "That doesn't fit in the day: you can't reach Guava before dusk."),
+    ("go go", `"go" isn't a tree. Type help to see how to plan a circuit.`),
+    ("Rest A", `"rest" isn't a tree. Type help to see how to plan a circuit.`),
+    ("a 9am", `"9am" won't do. You move on the hour, as in "at 9" or "at 14:00".`),
+  )
+
+  var session = Session.new(2)
+  _ = session.type_line("dig a")
+  expect session.type_line(line)
+    == "\n{refusal}\n\nYour plan: dig acacia at 7\nType go, or another circuit."
+}
