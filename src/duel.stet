@@ -62,11 +62,10 @@ pub fn Duel.play_day(edit self, mine: Circuit) {
 
   // The past stays as it was. So do the grove and the seed, which could otherwise carry word of the
   // player's plan to the rival.
-  spec before = old @woods.visits
-  claim @woods.visits.size >= before.size and @woods.visits[..before.size] == before
-  claim @woods.grove == old @woods.grove and @seed == old @seed
+  claim @woods.continues(old @woods) and @seed == old @seed
   claim @days_played == old @days_played + 1
 
+  spec before = old @woods.visits
   claim follows(visits_by(@woods.visits[before.size..], :player), mine.stops, @days_played)
 
   // The rival goes by the plan that it made from its notebook, without seeing the player's.
@@ -84,11 +83,10 @@ fn Duel.follow(edit self, mine: Circuit, theirs: Circuit) {
   require mine.who == :player and theirs.who == :rival
   require @days_played < last_day
 
-  spec before = old @woods.visits
-  claim @days_played == old @days_played + 1 and @woods.grove == old @woods.grove
-  claim @woods.visits.size >= before.size and @woods.visits[..before.size] == before
+  claim @days_played == old @days_played + 1 and @woods.continues(old @woods)
 
   // Each marmoset visits just the stops of its circuit, at just their times.
+  spec before = old @woods.visits
   claim follows(visits_by(@woods.visits[before.size..], :player), mine.stops, @days_played)
   claim follows(visits_by(@woods.visits[before.size..], :rival), theirs.stops, @days_played)
 
@@ -96,10 +94,9 @@ fn Duel.follow(edit self, mine: Circuit, theirs: Circuit) {
   var my_next = 0, their_next = 0
   while my_next < mine.stops.size or their_next < theirs.stops.size {
     invariant 0 <= my_next <= mine.stops.size and 0 <= their_next <= theirs.stops.size
-    invariant @woods.grove == old @woods.grove
+    invariant @woods.continues(old @woods)
     invariant every visit in @woods.visits { is_in_range(visit) }
     invariant every visit in @woods.visits { visit.at % 2 == Int(visit.who) }
-    invariant @woods.visits.size >= before.size and @woods.visits[..before.size] == before
     invariant follows(visits_by(@woods.visits[before.size..], :player), mine.stops[..my_next], day)
     invariant follows(
       visits_by(@woods.visits[before.size..], :rival),

@@ -3,7 +3,7 @@ import ./clock { Tick }
 import ./grove { Drops, Grove, Marmoset, Tree }
 import ./woods {
   Visit, Woods, emptied_at, gathered, has_healed, heals_when_left_alone, is_right_finding,
-  last_emptied, emptied_at_is_latest, visits_are_sorted,
+  last_emptied, emptied_at_is_latest, are_in_order, two_days,
 }
 
 pub type Notebook {
@@ -120,7 +120,6 @@ pub proof fn clues_are_true(woods: Woods, who: Marmoset, index: Size) {
 
   spec position = position_of(woods.visits, who, index)
   spec earlier = woods.visits[..position]
-  visits_are_sorted(woods.visits)
   someone_emptied_it(earlier, who, meal.tree)
   nobody_came_since(woods.grove, earlier, meal.tree)
 
@@ -155,13 +154,12 @@ pub proof fn findings_show_absence(woods: Woods, who: Marmoset, index: Size) {
     nobody_came(woods.visits, own.tree, own.at - own.gathering_ticks(woods.grove), own.at)
   } else {
     every visit in woods.visits {
-      not (visit.empties(own.tree) and own.at - 48 <= visit.at < own.at)
+      not (visit.empties(own.tree) and own.at - two_days <= visit.at < own.at)
     }
   }
 
   spec position = position_of(woods.visits, who, index)
   spec earlier = woods.visits[..position]
-  visits_are_sorted(woods.visits)
   nobody_came_since(woods.grove, earlier, own.tree)
   emptied_at_is_latest(earlier, own.tree)
 }
@@ -189,7 +187,7 @@ pub proof fn other_kept_it_open(woods: Woods, who: Marmoset, index: Size) {
 
   spec meal = Notebook.of(woods, who).visits[index]
   spec known = Notebook.of(woods, who).before(index).last_emptied(meal.tree)
-  claim if meal.found is :sap(_) and known is some(mine) and meal.at - mine > 48 {
+  claim if meal.found is :sap(_) and known is some(mine) and meal.at - mine > two_days {
     other_emptied(woods.visits, who, meal.tree, mine, meal.at)
   }
 
@@ -223,14 +221,11 @@ pub proof fn notebook_only_grows(
   tree: Tree,
   then: Tick,
 ) {
-  require later.grove == woods.grove
-  require later.visits.size >= woods.visits.size
-    and later.visits[..woods.visits.size] == woods.visits
+  require later.continues(woods)
 
   spec first = Notebook.of(woods, who)
   spec second = Notebook.of(later, who)
-  claim second.visits.size >= first.visits.size
-    and second.visits[..first.visits.size] == first.visits
+  claim first.visits.is_prefix_of(second.visits)
   claim if first.shows_visit(tree, then) { second.shows_visit(tree, then) }
 }
 
@@ -290,15 +285,12 @@ proof fn someone_emptied_it(visits: [Visit], who: Marmoset, tree: Tree) {
 
 // Until a hole heals, every visit to its tree empties it.
 proof fn nobody_came_since(grove: Grove, visits: [Visit], tree: Tree) {
-  require every late in 0..visits.size {
-    every early in 0..late { visits[early].at <= visits[late].at }
-  }
-
+  require are_in_order(visits)
   require every at, visit in visits { is_right_finding(grove, visits[..at], visit) }
 
   claim if emptied_at(visits, tree) is some(then) {
     every visit in visits {
-      if visit.tree == tree { visit.at <= then or visit.at > then + 48 }
+      if visit.tree == tree { visit.at <= then or visit.at > then + two_days }
     }
   }
 
@@ -316,16 +308,13 @@ proof fn emptied_at_is_last_stop(visits: [Visit], tree: Tree) {
 
 // A hole that's open now is of the other's digging, if the marmoset's own visits show none.
 proof fn someone_dug_it(grove: Grove, visits: [Visit], who: Marmoset, tree: Tree, now: Int) {
-  require every late in 0..visits.size {
-    every early in 0..late { visits[early].at <= visits[late].at }
-  }
-
+  require are_in_order(visits)
   require every at, visit in visits { is_right_finding(grove, visits[..at], visit) }
   require every visit in visits { visit.at <= now }
 
   spec own = visits_by(visits, who).last_where(visit => visit.tree == tree)
   claim if emptied_at(visits, tree) is some(then)
-      and now - then <= 48
+      and now - then <= two_days
       and (own?.found else :no_hole) is :no_hole {
     other_dug(visits, who, tree, last_stop_time(visits_by(visits, who), tree), now)
   }

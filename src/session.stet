@@ -43,9 +43,7 @@ pub fn Session.reply(edit self, day: Day, line: Str) -> Text uses nothing {
   claim if commands.parse(line) returns :show_plan | :track(_) { identical(self, old self) }
 
   // No line changes the past, the grove or the seed, as swapping the duel for another would.
-  spec before = old @duel.woods.visits
-  claim @duel.woods.visits.size >= before.size and @duel.woods.visits[..before.size] == before
-  claim @duel.woods.grove == old @duel.woods.grove and @duel.seed == old @duel.seed
+  claim @duel.woods.continues(old @duel.woods) and @duel.seed == old @duel.seed
 
   answer = @answer(day, line)
   paragraphs([answer, if @today() is none { "" } else { screens.prompt(@plan) }])

@@ -108,10 +108,7 @@ pub proof fn marks_are_true(duel: Duel, tree: Tree, day: Day, hour: Hour) {
 
 // Neither an X nor a dot ever changes. `Session.reply` claims that each line leaves a `later` duel.
 pub proof fn marks_are_final(duel: Duel, later: Duel, tree: Tree, day: Day, hour: Hour) {
-  spec past = duel.woods.visits
-
-  require later.woods.grove == duel.woods.grove
-  require later.woods.visits.size >= past.size and later.woods.visits[..past.size] == past
+  require later.woods.continues(duel.woods)
 
   claim if mark(duel.notebook(:player), tree, day, hour) returns first
       and mark(later.notebook(:player), tree, day, hour) returns second {

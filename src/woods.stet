@@ -6,6 +6,10 @@ import ./grove { Drops, Flow, Grove, Marmoset, Tree }
 
 pub const days_to_heal = 2
 
+// Two days of daylight in half hours, for claims alone. It's kept apart from `days_to_heal` and
+// `ticks_per_day` on purpose, so that a slip in either makes a proof fail.
+pub const two_days = 48
+
 // Returns whether a hole that's left alone after it was emptied has closed over by a later time.
 pub fn has_healed(emptied: Tick, at: Tick) -> Bool { at - emptied > days_to_heal * ticks_per_day }
 
@@ -34,7 +38,7 @@ pub fn Visit.gathering_ticks(self, grove: Grove) -> Int {
 pub fn Visit.empties(self, tree: Tree) -> Bool { @tree == tree and @found is not :no_hole }
 
 pub type Woods { pub readonly grove: Grove, pub readonly visits: List<Visit> }
-  claim every at in 1..@visits.size { @visits[at - 1].at <= @visits[at].at }
+  claim are_in_order(@visits)
   claim every at, visit in @visits { is_right_finding(@grove, @visits[..at], visit) }
   claim every tree: Tree {
     (dug_at(@visits, tree) is none) == (emptied_at(@visits, tree) is none)
@@ -42,6 +46,17 @@ pub type Woods { pub readonly grove: Grove, pub readonly visits: List<Visit> }
   // Every drop is drunk at most once: all the meals from a hole never add up to more than the tree
   // has given since the hole was dug. So a new hole has none of an old one's sap.
   claim every tree: Tree { drunk(@visits, tree) <= given(@grove, @visits, tree) }
+
+pub spec fn are_in_order(visits: [Visit]) -> Bool {
+  every late in 0..visits.size {
+    every early in 0..late { visits[early].at <= visits[late].at }
+  }
+}
+
+// The past is unchanged: these are the same woods as before, with perhaps some later visits.
+pub spec fn Woods.continues(self, earlier: Woods) -> Bool {
+  @grove == earlier.grove and earlier.visits.is_prefix_of(@visits)
+}
 
 // Returns what's been drunk from the tree's latest hole.
 pub spec fn drunk(visits: [Visit], tree: Tree) -> Int {
@@ -117,11 +132,11 @@ pub fn Woods.visit(edit self, who: Marmoset, tree: Tree, action: Action, at: Tic
 }
 
 // Sap gathers at the hole's fixed rate, up to its capacity, and a visitor drinks all of it. The
-// hole lasts for 48 half hours after it was last emptied.
+// hole lasts for two days after it was last emptied.
 pub spec fn is_right_finding(grove: Grove, earlier: [Visit], visit: Visit) -> Bool {
   flow = grove.flow(visit.tree)
   emptied = emptied_at(earlier, visit.tree)
-  is_open = emptied is some(then) and visit.at - then <= 48
+  is_open = emptied is some(then) and visit.at - then <= two_days
   match visit.found {
     :no_hole => not is_open and visit.action is :drink
     :new_hole => not is_open and visit.action is :dig
@@ -132,14 +147,14 @@ pub spec fn is_right_finding(grove: Grove, earlier: [Visit], visit: Visit) -> Bo
 }
 
 // A hole heals exactly when it's been left alone for more than two days, whoever dug it: a visitor
-// drinks if anyone dug or drank there in the 48 half hours before, and otherwise gets nothing.
+// drinks if anyone dug or drank there in the two days before, and otherwise gets nothing.
 pub proof fn heals_when_left_alone(woods: Woods, index: Size) {
   require index < woods.visits.size
 
   spec visit = woods.visits[index]
   spec earlier = woods.visits[..index]
   claim (visit.found is :sap(_)) == any other in earlier {
-    other.tree == visit.tree and other.found is not :no_hole and visit.at - other.at <= 48
+    other.tree == visit.tree and other.found is not :no_hole and visit.at - other.at <= two_days
   }
 
   emptied_at_is_latest(earlier, visit.tree)
@@ -159,18 +174,8 @@ pub proof fn old_sap_is_lost(woods: Woods, dig_index: Size, meal_index: Size) {
   emptied_at_is_latest(earlier, dig.tree)
 }
 
-pub proof fn visits_are_sorted(visits: [Visit]) {
-  require every at in 1..visits.size { visits[at - 1].at <= visits[at].at }
-
-  claim every late in 0..visits.size {
-    every early in 0..late { visits[early].at <= visits[late].at }
-  }
-}
-
 pub proof fn emptied_at_is_latest(visits: [Visit], tree: Tree) {
-  require every late in 0..visits.size {
-    every early in 0..late { visits[early].at <= visits[late].at }
-  }
+  require are_in_order(visits)
 
   claim every visit in visits {
     if visit.empties(tree) { emptied_at(visits, tree) is some(then) and visit.at <= then }
