@@ -3,7 +3,8 @@ import ./circuit { Hour, dawn, dusk }
 import ./clock { Day, tick_at, time_of_day }
 import ./duel { Duel }
 import ./grove { Tree }
-import ./notebook { Notebook, other_was_at }
+import ./history { other_emptied_at }
+import ./notebook { Notebook }
 import ./tracks { first_recent_day, mark, marks_are_true }
 
 const no_tracks = "You have no tracks yet."
@@ -59,7 +60,7 @@ pub proof fn summary_dots_are_true(duel: Duel, tree: Tree, today: Day, hour: Hou
   require today - 3 <= day < today
 
   claim if tally(duel.notebook(:player), tree, today, hour) returns "." {
-    not other_was_at(duel.woods.visits, :player, tree, tick_at(:rival, day, hour))
+    not other_emptied_at(duel.woods.visits, :player, tree, tick_at(:rival, day, hour))
   }
 
   marks_are_true(duel, tree, day, hour)

@@ -1,9 +1,14 @@
 // What one marmoset knows: its own visits, and what the size of each meal gives away.
 import ./clock { Tick }
 import ./grove { Drops, Grove, Marmoset, Tree }
+import ./history { last_stop_time, nobody_came_between, other_dug, other_emptied, other_emptied_at }
+import ./lemmas {
+  emptied_at_is_last_stop, nobody_came_until_healed, position_of, other_dug_unknown_hole,
+  self_or_other_emptied_last,
+}
 import ./woods {
-  Visit, Woods, emptied_at, gathered, has_healed, heals_when_left_alone, is_right_finding,
-  last_emptied, emptied_at_is_latest, are_in_order, two_days,
+  Visit, Woods, emptied_at, emptied_at_is_latest, gathered, has_healed, heals_when_left_alone,
+  last_emptied, two_days,
 }
 
 pub type Notebook {
@@ -108,20 +113,20 @@ pub proof fn clues_are_true(woods: Woods, who: Marmoset, index: Size) {
   claim (clue is none) == (meal.found is not :sap(_))
   claim (clue == :brimming) == (meal.found == :sap(woods.grove.flow(meal.tree).capacity))
   claim if clue == :untouched {
-    own_last is some(mine) and nobody_came(woods.visits, meal.tree, mine, meal.at)
+    own_last is some(mine) and nobody_came_between(woods.visits, meal.tree, mine, meal.at)
   }
 
   claim if clue is :other_came_at(then) {
-    other_was_at(woods.visits, who, meal.tree, then)
-      and nobody_came(woods.visits, meal.tree, then, meal.at)
+    other_emptied_at(woods.visits, who, meal.tree, then)
+      and nobody_came_between(woods.visits, meal.tree, then, meal.at)
       and then <= meal.at
       and if own_last is some(mine) { mine < then }
   }
 
   spec position = position_of(woods.visits, who, index)
   spec earlier = woods.visits[..position]
-  someone_emptied_it(earlier, who, meal.tree)
-  nobody_came_since(woods.grove, earlier, meal.tree)
+  self_or_other_emptied_last(earlier, who, meal.tree)
+  nobody_came_until_healed(woods.grove, earlier, meal.tree)
 
   // A meal below capacity gives the exact time when the hole was last emptied.
   spec flow = woods.grove.flow(meal.tree)
@@ -133,11 +138,11 @@ pub proof fn clues_are_true(woods: Woods, who: Marmoset, index: Size) {
 // The other marmoset was at the tree at each of the times that the notes can list.
 pub proof fn sightings_are_true(woods: Woods, who: Marmoset, tree: Tree) {
   spec notebook = Notebook.of(woods, who)
-  claim every then in notebook.sightings(tree) { other_was_at(woods.visits, who, tree, then) }
+  claim every then in notebook.sightings(tree) { other_emptied_at(woods.visits, who, tree, then) }
 
   prove every index, visit in notebook.visits {
     if notebook.clue(index) is :other_came_at(then) {
-      other_was_at(woods.visits, who, visit.tree, then)
+      other_emptied_at(woods.visits, who, visit.tree, then)
     }
   } by {
     clues_are_true(woods, who, index)
@@ -151,7 +156,7 @@ pub proof fn findings_show_absence(woods: Woods, who: Marmoset, index: Size) {
 
   spec own = Notebook.of(woods, who).visits[index]
   claim if own.found is :sap(_) {
-    nobody_came(woods.visits, own.tree, own.at - own.gathering_ticks(woods.grove), own.at)
+    nobody_came_between(woods.visits, own.tree, own.at - own.gathering_ticks(woods.grove), own.at)
   } else {
     every visit in woods.visits {
       not (visit.empties(own.tree) and own.at - two_days <= visit.at < own.at)
@@ -160,7 +165,7 @@ pub proof fn findings_show_absence(woods: Woods, who: Marmoset, index: Size) {
 
   spec position = position_of(woods.visits, who, index)
   spec earlier = woods.visits[..position]
-  nobody_came_since(woods.grove, earlier, own.tree)
+  nobody_came_until_healed(woods.grove, earlier, own.tree)
   emptied_at_is_latest(earlier, own.tree)
 }
 
@@ -193,7 +198,7 @@ pub proof fn other_kept_it_open(woods: Woods, who: Marmoset, index: Size) {
 
   spec position = position_of(woods.visits, who, index)
   spec earlier = woods.visits[..position]
-  someone_emptied_it(earlier, who, meal.tree)
+  self_or_other_emptied_last(earlier, who, meal.tree)
   emptied_at_is_last_stop(visits_by(earlier, who), meal.tree)
 }
 
@@ -210,7 +215,7 @@ pub proof fn unknown_holes_are_the_others(woods: Woods, who: Marmoset, index: Si
   }
 
   spec earlier = woods.visits[..position_of(woods.visits, who, index)]
-  someone_dug_it(woods.grove, earlier, who, meal.tree, meal.at)
+  other_dug_unknown_hole(woods.grove, earlier, who, meal.tree, meal.at)
 }
 
 // Later visits take nothing out of a notebook, and change none of its sightings.
@@ -227,99 +232,4 @@ pub proof fn notebook_only_grows(
   spec second = Notebook.of(later, who)
   claim first.visits.is_prefix_of(second.visits)
   claim if first.shows_visit(tree, then) { second.shows_visit(tree, then) }
-}
-
-pub spec fn other_was_at(visits: [Visit], who: Marmoset, tree: Tree, then: Int) -> Bool {
-  any visit in visits {
-    visit.who != who and visit.tree == tree and visit.at == then and visit.found is not :no_hole
-  }
-}
-
-pub spec fn other_emptied(visits: [Visit], who: Marmoset, tree: Tree, from: Int, to: Int) -> Bool {
-  any visit in visits {
-    visit.who != who and visit.empties(tree) and from <= visit.at <= to
-  }
-}
-
-pub spec fn other_dug(visits: [Visit], who: Marmoset, tree: Tree, from: Int, to: Int) -> Bool {
-  any visit in visits {
-    visit.who != who and visit.tree == tree and visit.found is :new_hole and from <= visit.at <= to
-  }
-}
-
-// Returns the first dawn if there was no stop at the tree.
-pub spec fn last_stop_time(visits: [Visit], tree: Tree) -> Int {
-  visits.last_where(visit => visit.tree == tree)?.at else 0
-}
-
-spec fn nobody_came(visits: [Visit], tree: Tree, after: Int, before: Int) -> Bool {
-  every visit in visits { not (visit.tree == tree and after < visit.at < before) }
-}
-
-// Returns where one marmoset's visit comes among those of both.
-spec fn position_of(visits: [Visit], who: Marmoset, index: Int) -> Int {
-  claim if 0 <= index < visits_by(visits, who).size {
-    0 <= result < visits.size
-      and visits[result] == visits_by(visits, who)[index]
-      and visits_by(visits[..result], who) == visits_by(visits, who)[..index]
-  }
-
-  if visits.is_empty() { return 0 }
-  earlier = visits[..visits.size - 1]
-  if index < visits_by(earlier, who).size { position_of(earlier, who, index) } else { earlier.size }
-}
-
-// A hole was last emptied either by the marmoset's own last visit, or by a later one of the
-// other's.
-proof fn someone_emptied_it(visits: [Visit], who: Marmoset, tree: Tree) {
-  claim if emptied_at(visits, tree) is some(then) {
-    emptied_at(visits_by(visits, who), tree) == then or other_was_at(visits, who, tree, then)
-  }
-
-  claim if emptied_at(visits_by(visits, who), tree) is some(mine) {
-    any visit in visits { visit.tree == tree and visit.at == mine }
-  }
-
-  if visits.size > 0 { someone_emptied_it(visits[..visits.size - 1], who, tree) }
-}
-
-// Until a hole heals, every visit to its tree empties it.
-proof fn nobody_came_since(grove: Grove, visits: [Visit], tree: Tree) {
-  require are_in_order(visits)
-  require every at, visit in visits { is_right_finding(grove, visits[..at], visit) }
-
-  claim if emptied_at(visits, tree) is some(then) {
-    every visit in visits {
-      if visit.tree == tree { visit.at <= then or visit.at > then + two_days }
-    }
-  }
-
-  if visits.size > 0 { nobody_came_since(grove, visits[..visits.size - 1], tree) }
-}
-
-proof fn emptied_at_is_last_stop(visits: [Visit], tree: Tree) {
-  claim if visits.last_where(visit => visit.tree == tree) is some(last)
-      and last.found is not :no_hole {
-    emptied_at(visits, tree) == last.at
-  }
-
-  if visits.size > 0 { emptied_at_is_last_stop(visits[..visits.size - 1], tree) }
-}
-
-// A hole that's open now is of the other's digging, if the marmoset's own visits show none.
-proof fn someone_dug_it(grove: Grove, visits: [Visit], who: Marmoset, tree: Tree, now: Int) {
-  require are_in_order(visits)
-  require every at, visit in visits { is_right_finding(grove, visits[..at], visit) }
-  require every visit in visits { visit.at <= now }
-
-  spec own = visits_by(visits, who).last_where(visit => visit.tree == tree)
-  claim if emptied_at(visits, tree) is some(then)
-      and now - then <= two_days
-      and (own?.found else :no_hole) is :no_hole {
-    other_dug(visits, who, tree, last_stop_time(visits_by(visits, who), tree), now)
-  }
-
-  if visits.last() is some(last) {
-    someone_dug_it(grove, visits[..visits.size - 1], who, tree, last.at)
-  }
 }

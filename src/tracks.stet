@@ -5,9 +5,10 @@ import ./circuit { Hour, dawn, dusk }
 import ./clock { Day, Tick, day_of, hour_of, tick_at, ticks_per_day }
 import ./duel { Duel }
 import ./grove { Grove, Marmoset, Tree, travel_hours }
+import ./history { last_stop_time, other_dug, other_emptied, other_emptied_at }
 import ./notebook {
-  Notebook, findings_show_absence, last_stop_time, notebook_only_grows, other_dug, other_emptied,
-  other_kept_it_open, other_was_at, sightings_are_true, unknown_holes_are_the_others,
+  Notebook, findings_show_absence, notebook_only_grows, other_kept_it_open, sightings_are_true,
+  unknown_holes_are_the_others,
 }
 import ./woods { Visit, has_healed }
 
@@ -96,7 +97,7 @@ fn has_only_dots(notebook: Notebook, tree: Tree, after: Tick, before: Tick) -> B
 // The chart never lies: the rival drank or ended a dig at every X, and at no dot.
 pub proof fn marks_are_true(duel: Duel, tree: Tree, day: Day, hour: Hour) {
   spec then = tick_at(:rival, day, hour)
-  spec has_visited = other_was_at(duel.woods.visits, :player, tree, then)
+  spec has_visited = other_emptied_at(duel.woods.visits, :player, tree, then)
 
   claim if mark(duel.notebook(:player), tree, day, hour) returns shown {
     (shown is not :came or has_visited) and (shown is not :stayed_away or not has_visited)
@@ -117,7 +118,7 @@ pub proof fn marks_are_final(duel: Duel, later: Duel, tree: Tree, day: Day, hour
 
   spec then = tick_at(:rival, day, hour)
   notebook_only_grows(duel.woods, later.woods, :player, tree, then)
-  sightings_are_true(later.woods, :player, tree)
+  marks_are_true(later, tree, day, hour)
   ruling_out_is_sound(later, tree, then)
 }
 
@@ -160,7 +161,7 @@ proof fn ruling_out_is_sound(duel: Duel, tree: Tree, then: Tick) {
   spec notebook = duel.notebook(:player)
   claim every index, visit in notebook.visits {
     if visit.tree == tree and rules_out(notebook.grove, visit, then) {
-      not other_was_at(duel.woods.visits, :player, tree, then)
+      not other_emptied_at(duel.woods.visits, :player, tree, then)
     }
   } by {
     findings_show_absence(duel.woods, :player, index)
