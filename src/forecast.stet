@@ -18,15 +18,16 @@ pub fn Forecast.new(take notebook: Notebook, day: Day) -> Forecast {
 // `earlier` is when the same circuit has already emptied this tree, if it has.
 pub fn Forecast.worth(self, stop: Stop, earlier: Tick?) -> F64 {
   at = sap_tick(@notebook.who, @day, stop)
-  if @notebook.last_emptied(stop.tree) is some(emptied) {
-    if stop.action is :dig { return 0.0 }
-    return @drink_worth(stop.tree, earlier else emptied, at)
+  bare = match @notebook.knowledge(stop.tree) {
+    :hole(_) if stop.action is :dig => return 0.0
+    :hole(emptied) => return @drink_worth(stop.tree, earlier else emptied, at)
+    :no_hole(seen) => seen
+    :never_visited => 0  // Every tree was bare at the first dawn.
   }
 
   // Without a hole that it knows of, one look a day is enough.
   if earlier is not none { return 0.0 }
 
-  bare = @notebook.visits.last_where(visit => visit.tree == stop.tree)?.at else 0
   is_dug = @chance_of_hole(stop.tree, at - bare)
   meal = is_dug * @drink_worth(stop.tree, (bare + at) / 2, at)
   match stop.action {

@@ -2,7 +2,7 @@
 import ./grove { Grove, Marmoset, Tree }
 import ./history { last_stop_time, other_dug, other_emptied_at }
 import ./notebook { visits_by }
-import ./woods { Visit, are_in_order, emptied_at, is_right_finding, two_days }
+import ./woods { Visit, are_in_order, emptied_at, emptied_at_is_latest, is_right_finding, two_days }
 
 // Returns where one marmoset's visit comes among those of both.
 internal spec fn position_of(visits: [Visit], who: Marmoset, index: Int) -> Int {
@@ -58,6 +58,33 @@ internal proof fn emptied_at_is_last_stop(visits: [Visit], tree: Tree) {
   }
 
   if visits.size > 0 { emptied_at_is_last_stop(visits[..visits.size - 1], tree) }
+}
+
+// If a marmoset's last stop at a tree found no hole, any that it had emptied there has healed. So a
+// notebook loses nothing by forgetting it.
+internal proof fn forgotten_holes_have_healed(
+  grove: Grove,
+  visits: [Visit],
+  who: Marmoset,
+  tree: Tree,
+  now: Int,
+) {
+  require are_in_order(visits)
+  require every at, visit in visits { is_right_finding(grove, visits[..at], visit) }
+  require every visit in visits { visit.at <= now }
+
+  spec own = visits_by(visits, who)
+  claim if emptied_at(own, tree) is some(mine)
+      and (own.last_where(visit => visit.tree == tree)?.found else :no_hole) is :no_hole {
+    now - mine > two_days
+  }
+
+  if visits.last() is some(last) {
+    spec earlier = visits[..visits.size - 1]
+    forgotten_holes_have_healed(grove, earlier, who, tree, last.at)
+    emptied_at_is_latest(visits_by(earlier, who), tree)
+    emptied_at_is_latest(earlier, tree)
+  }
 }
 
 // A hole that's open now is of the other's digging, if the marmoset's own visits show none.

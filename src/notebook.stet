@@ -1,14 +1,13 @@
 // What one marmoset knows: its own visits, and what the size of each meal gives away.
 import ./clock { Tick }
-import ./grove { Drops, Grove, Marmoset, Tree }
+import ./grove { Grove, Marmoset, Tree }
 import ./history { last_stop_time, nobody_came_between, other_dug, other_emptied, other_emptied_at }
 import ./lemmas {
-  emptied_at_is_last_stop, nobody_came_until_healed, position_of, other_dug_unknown_hole,
-  self_or_other_emptied_last,
+  emptied_at_is_last_stop, forgotten_holes_have_healed, nobody_came_until_healed, position_of,
+  other_dug_unknown_hole, self_or_other_emptied_last,
 }
 import ./woods {
-  Visit, Woods, emptied_at, emptied_at_is_latest, gathered, has_healed, heals_when_left_alone,
-  last_emptied, two_days,
+  Visit, Woods, emptied_at, emptied_at_is_latest, has_healed, heals_when_left_alone, two_days,
 }
 
 pub type Notebook {
@@ -39,29 +38,25 @@ pub spec fn drops_in(visits: [Visit]) -> Int {
   visits.sum(visit => if visit.found is :sap(drops) { Int(drops) } else { 0 })
 }
 
-// Returns when the marmoset last emptied the hole that it knows of. It knows of none if it has
-// never been to the tree, or found no hole on its last stop there.
-pub fn Notebook.last_emptied(self, tree: Tree) -> Tick? {
-  last = try @visits.last_where(visit => visit.tree == tree)
-  if last.found is :no_hole { none } else { last.at }
+// What a marmoset knows of a tree's hole, going by its last stop there, however long ago.
+pub type Knowledge =
+  | never_visited
+  | no_hole(seen: Tick)  // It found none, and so it has forgotten any older one.
+  | hole(emptied: Tick)  // It dug or drank. The hole may have been robbed since, or have healed.
+
+pub fn Notebook.knowledge(self, tree: Tree) -> Knowledge { @knowledge_before(@visits.size, tree) }
+
+// Returns what the marmoset knew before one of its visits.
+pub fn Notebook.knowledge_before(self, index: Size, tree: Tree) -> Knowledge {
+  require index <= @visits.size
+
+  last = @visits[..index].last_where(visit => visit.tree == tree) else return :never_visited
+  if last.found is :no_hole { :no_hole(last.at) } else { :hole(last.at) }
 }
 
-// Returns what a hole would hold at a later time if it stayed open and the other marmoset stayed
-// away, or none if this one knows of no hole there.
-pub fn Notebook.expected(self, tree: Tree, at: Tick) -> Drops? {
-  emptied = try @last_emptied(tree)
-  gathered(@grove.flow(tree), at - emptied)
-}
-
-// Returns whether a hole that the marmoset knows of is sure to be open still, whatever the other
-// did.
-pub fn Notebook.is_surely_open(self, tree: Tree, at: Tick) -> Bool {
-  @last_emptied(tree) is some(emptied) and not has_healed(emptied, at)
-}
-
-// Returns the notebook as it was before one of its visits.
-pub fn Notebook.before(self, index: Size) -> Notebook {
-  Notebook { who: @who, grove: @grove, visits: @visits[..index] }
+// Returns whether there's sure to be a hole still at a later time, whatever the other marmoset did.
+pub fn Knowledge.is_surely_open(self, at: Tick) -> Bool {
+  self is :hole(emptied) and not has_healed(emptied, at)
 }
 
 pub type Clue =
@@ -71,7 +66,14 @@ pub type Clue =
 
 // Returns none if the visit found no sap to measure.
 pub fn Notebook.clue(self, index: Size) -> Clue? {
-  read_clue(@grove, @visits[..index], @visits[index])
+  meal = @visits[index]
+  :sap(drops) = meal.found else return none
+  flow = @grove.flow(meal.tree)
+  if drops == flow.capacity { return :brimming }
+
+  emptied = meal.at - drops / flow.rate
+  is_own = @knowledge_before(index, meal.tree) is :hole(mine) and mine == emptied
+  if is_own { :untouched } else { :other_came_at(emptied) }
 }
 
 // Returns the times when the clues place the other marmoset at a tree, oldest first.
@@ -89,15 +91,6 @@ pub fn Notebook.sightings(self, tree: Tree) -> List<Tick> {
 // One of the clues places the other marmoset at the tree at that time.
 pub spec fn Notebook.shows_visit(self, tree: Tree, then: Tick) -> Bool {
   any index, visit in @visits { visit.tree == tree and @clue(index) == :other_came_at(then) }
-}
-
-fn read_clue(grove: Grove, earlier: [Visit], visit: Visit) -> Clue? {
-  :sap(drops) = visit.found else return none
-  flow = grove.flow(visit.tree)
-  if drops == flow.capacity { return :brimming }
-
-  emptied = visit.at - drops / flow.rate
-  if last_emptied(earlier, visit.tree) == emptied { :untouched } else { :other_came_at(emptied) }
 }
 
 // A clue never lies, and none goes missing. Since the cases exclude each other, this also says that
@@ -127,6 +120,8 @@ pub proof fn clues_are_true(woods: Woods, who: Marmoset, index: Size) {
   spec earlier = woods.visits[..position]
   self_or_other_emptied_last(earlier, who, meal.tree)
   nobody_came_until_healed(woods.grove, earlier, meal.tree)
+  emptied_at_is_last_stop(visits_by(earlier, who), meal.tree)
+  forgotten_holes_have_healed(woods.grove, earlier, who, meal.tree, meal.at)
 
   // A meal below capacity gives the exact time when the hole was last emptied.
   spec flow = woods.grove.flow(meal.tree)
@@ -174,11 +169,9 @@ pub proof fn findings_show_absence(woods: Woods, who: Marmoset, index: Size) {
 pub proof fn sure_holes_are_open(woods: Woods, who: Marmoset, index: Size, position: Size) {
   require index <= Notebook.of(woods, who).visits.size and position < woods.visits.size
 
-  spec known = Notebook.of(woods, who).before(index)
   spec visit = woods.visits[position]
-  claim if known.is_surely_open(visit.tree, visit.at)
-      and known.last_emptied(visit.tree) is some(mine)
-      and mine < visit.at {
+  spec known = Notebook.of(woods, who).knowledge_before(index, visit.tree)
+  claim if known.is_surely_open(visit.at) and known is :hole(mine) and mine < visit.at {
     visit.found is :sap(_)
   }
 
@@ -191,8 +184,8 @@ pub proof fn other_kept_it_open(woods: Woods, who: Marmoset, index: Size) {
   require index < Notebook.of(woods, who).visits.size
 
   spec meal = Notebook.of(woods, who).visits[index]
-  spec known = Notebook.of(woods, who).before(index).last_emptied(meal.tree)
-  claim if meal.found is :sap(_) and known is some(mine) and meal.at - mine > two_days {
+  spec known = Notebook.of(woods, who).knowledge_before(index, meal.tree)
+  claim if meal.found is :sap(_) and known is :hole(mine) and meal.at - mine > two_days {
     other_emptied(woods.visits, who, meal.tree, mine, meal.at)
   }
 
@@ -210,7 +203,7 @@ pub proof fn unknown_holes_are_the_others(woods: Woods, who: Marmoset, index: Si
   spec notebook = Notebook.of(woods, who)
   spec meal = notebook.visits[index]
   spec since = last_stop_time(notebook.visits[..index], meal.tree)
-  claim if meal.found is :sap(_) and notebook.before(index).last_emptied(meal.tree) is none {
+  claim if meal.found is :sap(_) and notebook.knowledge_before(index, meal.tree) is not :hole(_) {
     other_dug(woods.visits, who, meal.tree, since, meal.at)
   }
 

@@ -1,3 +1,4 @@
+import ./clock { tick_at }
 import ./grove { Flow }
 import ./helpers { even_grove }
 
@@ -12,11 +13,26 @@ test "a small meal tells when the other marmoset came" {
   expect mine.clue(0) is none
   expect mine.clue(1) == :untouched
   expect mine.clue(2) == :other_came_at(19)
-  expect mine.before(2).expected(:fig, 22) == 30 and mine.total() == 20 + 15
+  expect mine.knowledge_before(2, :fig) == :hole(16) and mine.total() == 20 + 15
 
   theirs = Notebook.of(woods, :rival)
   expect theirs.visits.size == 1 and theirs.clue(0) == :other_came_at(16)
-  expect theirs.before(0).expected(:fig, 19) is none
+  expect theirs.knowledge_before(0, :fig) == :never_visited
+}
+
+test "a marmoset knows what its own last stop at a tree found, however long ago" {
+  (dug, looked) = (tick_at(:player, 1, 12), tick_at(:player, 7, 9))
+  var woods = Woods.new(even_grove())
+  woods.visit(:player, :fig, :dig, dug)
+  woods.visit(:rival, :fig, :drink, tick_at(:rival, 2, 9))
+  woods.visit(:rival, :cedar, :dig, tick_at(:rival, 6, 11))
+  woods.visit(:player, :fig, :drink, looked)
+
+  mine = Notebook.of(woods, :player)
+  expect mine.knowledge_before(0, :fig) == :never_visited
+  expect mine.knowledge_before(1, :fig) == :hole(dug)
+  expect mine.knowledge(:fig) == :no_hole(looked)
+  expect mine.knowledge(:cedar) == :never_visited
 }
 
 test "a full hole hides a robbery" {

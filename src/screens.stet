@@ -67,12 +67,12 @@ pub fn morning(notebook: Notebook, day: Day) -> Text {
 pub fn notes(notebook: Notebook) -> Text {
   var rows: List<List<Text>> = [["Tree", "Your last visit", "The rival's latest known visits"]]
   for tree in Tree.all {
-    last = notebook.visits.last_where(visit => visit.tree == tree) else {
-      rows.push([tree.title, "never"])
-      continue
+    last_visit: Text = match notebook.knowledge(tree) {
+      :never_visited => "never"
+      :no_hole(seen) => "{date(seen)}, no hole"
+      :hole(emptied) => date(emptied)
     }
 
-    last_visit = if last.found is :no_hole { "{date(last.at)}, no hole" } else { date(last.at) }
     sightings = notebook.sightings(tree)
     rows.push([tree.title, last_visit, sightings.last_items(3).map(at => date(at)).join(", ")])
   }
@@ -106,7 +106,7 @@ pub fn timetable(notebook: Notebook, day: Day, circuit: Circuit) -> Text {
   var kept_open = Map<Tree, Tick>()  // This leaves out the drinks that may find the hole healed.
   for stop in circuit.stops {
     at = sap_tick(:player, day, stop)
-    known = notebook.last_emptied(stop.tree)
+    known: Tick? = if notebook.knowledge(stop.tree) is :hole(mine) { mine } else { none }
     last = emptied.get(stop.tree) else known
     may_have_healed = (kept_open.get(stop.tree) else known) is some(open) and has_healed(open, at)
     outlook = match (stop.action, last) {
@@ -185,16 +185,15 @@ pub fn evening(notebook: Notebook, day: Day) -> Text {
 
 fn finding(notebook: Notebook, index: Size) -> Text {
   visit = notebook.visits[index]
-  earlier = notebook.before(index)
-  hoped = earlier.expected(visit.tree, visit.at)
+  known = notebook.knowledge_before(index, visit.tree)
   clue = notebook.clue(index) else {
     if visit.found is :new_hole { return "Your hole is dug, and begins to fill." }
-    return if hoped is none { "No hole." } else { "No hole. It has healed over." }
+    return if known is :hole(_) { "No hole. It has healed over." } else { "No hole." }
   }
 
   meal = drops(visit.drops())
   untouched = "{meal}, untouched since your last visit."
-  match (clue, hoped) {
+  match (clue, known) {
     (:untouched, _) => untouched
     (:brimming, _) => match read_full_hole(notebook, index) {
       :dug_by_other => "The rival has dug here! {meal}, a full hole."
@@ -202,12 +201,14 @@ fn finding(notebook: Notebook, index: Size) -> Text {
       :other_came => "{meal}. It's full, but the rival has been here since you."
       :no_telling => "{meal}. It's full, so no telling who came."
     }
-    (:other_came_at(then), some(expected)) => {
+    (:other_came_at(then), :hole(emptied)) => {
+      expected = gathered(notebook.grove.flow(visit.tree), visit.at - emptied)
+
       // If the hole could have healed by then, the rival may have dug a new one.
-      deed = if earlier.is_surely_open(visit.tree, then) { "drank" } else { "was here" }
+      deed = if known.is_surely_open(then) { "drank" } else { "was here" }
       "Only {visit.drops()} of {expected} drops! The rival {deed} {moment(then, visit.at)}."
     }
-    (:other_came_at(then), none) =>
+    (:other_came_at(then), _) =>
       "The rival's hole! {meal}, so it was here {moment(then, visit.at)}."
   }
 }

@@ -74,7 +74,7 @@ pub type FullHole =
 // `index` is the visit that found the hole full.
 pub fn read_full_hole(notebook: Notebook, index: Size) -> FullHole {
   meal = notebook.visits[index]
-  emptied = notebook.before(index).last_emptied(meal.tree) else return :dug_by_other
+  :hole(emptied) = notebook.knowledge_before(index, meal.tree) else return :dug_by_other
   if has_healed(emptied, meal.at) { return :other_came }
   if has_only_dots(notebook, meal.tree, emptied, meal.at) { :untouched } else { :no_telling }
 }
@@ -141,7 +141,7 @@ pub proof fn full_holes_are_read_truly(duel: Duel, index: Size) {
 
   unknown_holes_are_the_others(duel.woods, :player, index)
   other_kept_it_open(duel.woods, :player, index)
-  if notebook.before(index).last_emptied(meal.tree) is some(emptied) {
+  if notebook.knowledge_before(index, meal.tree) is :hole(emptied) {
     dots_show_absence(duel, meal.tree, emptied, meal.at)
   }
 }

@@ -85,13 +85,14 @@ pub spec fn emptied_at(visits: [Visit], tree: Tree) -> Tick? {
   emptied_at(visits[..visits.size - 1], tree)
 }
 
-// Returns when these visits last left the tree's hole empty, or none if they never did.
-pub fn last_emptied(visits: [Visit], tree: Tree) -> Tick? {
-  claim result == emptied_at(visits, tree)
+// Returns when either marmoset last emptied a hole in the tree, even one that has healed since. For
+// what one marmoset knows, see `Notebook.knowledge`.
+fn Woods.last_emptied(self, tree: Tree) -> Tick? {
+  claim result == emptied_at(@visits, tree)
 
   var emptied: Tick? = none
-  for at, visit in visits {
-    invariant emptied == emptied_at(visits[..at], tree)
+  for at, visit in @visits {
+    invariant emptied == emptied_at(@visits[..at], tree)
 
     if visit.empties(tree) { emptied = visit.at }
   }
@@ -123,7 +124,7 @@ pub fn Woods.visit(edit self, who: Marmoset, tree: Tree, action: Action, at: Tic
   claim @visits.size == (old @visits).size + 1 and @visits[..@visits.size - 1] == old @visits
   claim @visits.last() is some(last) and last == Visit { who, tree, action, at, found: last.found }
 
-  found: Finding = match last_emptied(@visits, tree) {
+  found: Finding = match @last_emptied(tree) {
     some(emptied) if not has_healed(emptied, at) => :sap(gathered(@grove.flow(tree), at - emptied))
     else => if action is :dig { :new_hole } else { :no_hole }
   }
