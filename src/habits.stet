@@ -5,6 +5,7 @@
 import ./circuit { Action, dawn, dusk }
 import ./clock { Day, Tick, day_of, tick_at, ticks_per_day }
 import ./grove { Marmoset, Tree, travel_hours }
+import ./meals { read_clue }
 import ./notebook { Notebook }
 
 // How much a clue counts, compared with one from a day later.
@@ -21,7 +22,7 @@ pub type Habits { other: Marmoset, tallies: Map<(Tree, Int), Tally> }
 pub fn Habits.learn(notebook: Notebook, today: Day) -> Habits {
   var habits = Habits { other: notebook.who.other(), tallies: Map() }
   for index, visit in notebook.visits {
-    clue = notebook.clue(index) else continue
+    clue = read_clue(notebook, index) else continue
     for tick in visit.at - visit.gathering_ticks(notebook.grove) + 1..visit.at {
       habits.watch(visit.tree, tick, today, was_seen: false)
     }

@@ -1,14 +1,13 @@
-// What one marmoset knows: its own visits, and what the size of each meal gives away.
+// What one marmoset knows: its own visits, and the holes that they found. What a meal gives away
+// about the other marmoset is in meals.stet.
 import ./clock { Tick }
 import ./grove { Grove, Marmoset, Tree }
-import ./history { last_stop_time, nobody_came_between, other_dug, other_emptied, other_emptied_at }
+import ./history { last_stop_time, nobody_came_between, other_dug, other_emptied }
 import ./lemmas {
-  emptied_at_is_last_stop, forgotten_holes_have_healed, nobody_came_until_healed, position_of,
-  other_dug_unknown_hole, self_or_other_emptied_last,
+  emptied_at_is_last_stop, nobody_came_until_healed, other_dug_unknown_hole, position_of,
+  self_or_other_emptied_last,
 }
-import ./woods {
-  Visit, Woods, emptied_at, emptied_at_is_latest, has_healed, heals_when_left_alone, two_days,
-}
+import ./woods { Visit, Woods, emptied_at_is_latest, has_healed, heals_when_left_alone, two_days }
 
 pub type Notebook {
   pub readonly who: Marmoset,
@@ -57,91 +56,6 @@ pub fn Notebook.knowledge_before(self, index: Size, tree: Tree) -> Knowledge {
 // Returns whether there's sure to be a hole still at a later time, whatever the other marmoset did.
 pub fn Knowledge.is_surely_open(self, at: Tick) -> Bool {
   self is :hole(emptied) and not has_healed(emptied, at)
-}
-
-pub type Clue =
-  | untouched            // The other marmoset hasn't drunk here since this one did.
-  | other_came_at(Tick)  // The other marmoset drank here at that time, or finished digging.
-  | brimming             // The hole is full, which hides when it was last emptied.
-
-// Returns none if the visit found no sap to measure.
-pub fn Notebook.clue(self, index: Size) -> Clue? {
-  meal = @visits[index]
-  :sap(drops) = meal.found else return none
-  flow = @grove.flow(meal.tree)
-  if drops == flow.capacity { return :brimming }
-
-  emptied = meal.at - drops / flow.rate
-  is_own = @knowledge_before(index, meal.tree) is :hole(mine) and mine == emptied
-  if is_own { :untouched } else { :other_came_at(emptied) }
-}
-
-// Returns the times when the clues place the other marmoset at a tree, oldest first.
-pub fn Notebook.sightings(self, tree: Tree) -> List<Tick> {
-  claim every then: Tick { result.has(then) == @shows_visit(tree, then) }
-
-  var times = List<Tick>()
-  for index, visit in @visits {
-    if visit.tree == tree and @clue(index) is :other_came_at(then) { times.push(then) }
-  }
-
-  times
-}
-
-// One of the clues places the other marmoset at the tree at that time.
-pub spec fn Notebook.shows_visit(self, tree: Tree, then: Tick) -> Bool {
-  any index, visit in @visits { visit.tree == tree and @clue(index) == :other_came_at(then) }
-}
-
-// A clue never lies, and none goes missing. Since the cases exclude each other, this also says that
-// every robbery is reported, unless the hole has filled again or a later robbery hides it.
-pub proof fn clues_are_true(woods: Woods, who: Marmoset, index: Size) {
-  require index < Notebook.of(woods, who).visits.size
-
-  spec notebook = Notebook.of(woods, who)
-  spec meal = notebook.visits[index]
-  spec clue = notebook.clue(index)
-  spec own_last = emptied_at(notebook.visits[..index], meal.tree)
-
-  claim (clue is none) == (meal.found is not :sap(_))
-  claim (clue == :brimming) == (meal.found == :sap(woods.grove.flow(meal.tree).capacity))
-  claim if clue == :untouched {
-    own_last is some(mine) and nobody_came_between(woods.visits, meal.tree, mine, meal.at)
-  }
-
-  claim if clue is :other_came_at(then) {
-    other_emptied_at(woods.visits, who, meal.tree, then)
-      and nobody_came_between(woods.visits, meal.tree, then, meal.at)
-      and then <= meal.at
-      and if own_last is some(mine) { mine < then }
-  }
-
-  spec position = position_of(woods.visits, who, index)
-  spec earlier = woods.visits[..position]
-  self_or_other_emptied_last(earlier, who, meal.tree)
-  nobody_came_until_healed(woods.grove, earlier, meal.tree)
-  emptied_at_is_last_stop(visits_by(earlier, who), meal.tree)
-  forgotten_holes_have_healed(woods.grove, earlier, who, meal.tree, meal.at)
-
-  // A meal below capacity gives the exact time when the hole was last emptied.
-  spec flow = woods.grove.flow(meal.tree)
-  prove if meal.found is :sap(drops) and drops != flow.capacity {
-    emptied_at(earlier, meal.tree) is some(then) and then == meal.at - drops / flow.rate
-  }
-}
-
-// The other marmoset was at the tree at each of the times that the notes can list.
-pub proof fn sightings_are_true(woods: Woods, who: Marmoset, tree: Tree) {
-  spec notebook = Notebook.of(woods, who)
-  claim every then in notebook.sightings(tree) { other_emptied_at(woods.visits, who, tree, then) }
-
-  prove every index, visit in notebook.visits {
-    if notebook.clue(index) is :other_came_at(then) {
-      other_emptied_at(woods.visits, who, visit.tree, then)
-    }
-  } by {
-    clues_are_true(woods, who, index)
-  }
 }
 
 // Nobody came while a meal's sap was gathering, and nobody emptied a hole in the two days before
@@ -211,18 +125,9 @@ pub proof fn unknown_holes_are_the_others(woods: Woods, who: Marmoset, index: Si
   other_dug_unknown_hole(woods.grove, earlier, who, meal.tree, meal.at)
 }
 
-// Later visits take nothing out of a notebook, and change none of its sightings.
-pub proof fn notebook_only_grows(
-  woods: Woods,
-  later: Woods,
-  who: Marmoset,
-  tree: Tree,
-  then: Tick,
-) {
+// Later visits take nothing out of a notebook.
+pub proof fn notebook_only_grows(woods: Woods, later: Woods, who: Marmoset) {
   require later.continues(woods)
 
-  spec first = Notebook.of(woods, who)
-  spec second = Notebook.of(later, who)
-  claim first.visits.is_prefix_of(second.visits)
-  claim if first.shows_visit(tree, then) { second.shows_visit(tree, then) }
+  claim Notebook.of(woods, who).visits.is_prefix_of(Notebook.of(later, who).visits)
 }

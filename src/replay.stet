@@ -3,6 +3,7 @@ import ./circuit { Action, dawn, dusk }
 import ./clock { Day, day_of, last_day, tick_at }
 import ./duel { Duel, lead_in }
 import ./grove { Marmoset }
+import ./meals { sightings }
 import ./notebook { Notebook }
 import ./screens { drops }
 import ./woods { Visit, Woods }
@@ -77,7 +78,7 @@ fn mark(woods: Woods, visit: Visit) -> Text {
 
 // One of the other marmoset's meals dates this visit.
 fn is_found_out(woods: Woods, visit: Visit) -> Bool {
-  Notebook.of(woods, visit.who.other()).sightings(visit.tree).has(visit.at)
+  sightings(Notebook.of(woods, visit.who.other()), visit.tree).has(visit.at)
 }
 
 // Only the other marmoset acts on the next tick.

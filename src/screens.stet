@@ -4,8 +4,9 @@ import unicode
 import ./circuit { Action, Circuit, Stop, dawn, dusk }
 import ./clock { Day, Tick, day_of, hour_text, last_day, sap_tick, ticks_per_day, time_of_day }
 import ./grove { Grove, Tree }
+import ./meals { read_clue, read_full_hole, sightings }
 import ./notebook { Notebook }
-import ./tracks { Threat, read_full_hole, threats }
+import ./tracks { Threat, threats }
 import ./woods { days_to_heal, gathered, has_healed }
 
 pub fn help() -> Text {
@@ -73,8 +74,8 @@ pub fn notes(notebook: Notebook) -> Text {
       :hole(emptied) => date(emptied)
     }
 
-    sightings = notebook.sightings(tree)
-    rows.push([tree.title, last_visit, sightings.last_items(3).map(at => date(at)).join(", ")])
+    latest_sightings = sightings(notebook, tree).last_items(3).map(at => date(at))
+    rows.push([tree.title, last_visit, latest_sightings.join(", ")])
   }
 
   unicode.format_table(rows, []).lines().map(line => "  {line}").join("\n")
@@ -186,7 +187,7 @@ pub fn evening(notebook: Notebook, day: Day) -> Text {
 fn finding(notebook: Notebook, index: Size) -> Text {
   visit = notebook.visits[index]
   known = notebook.knowledge_before(index, visit.tree)
-  clue = notebook.clue(index) else {
+  clue = read_clue(notebook, index) else {
     if visit.found is :new_hole { return "Your hole is dug, and begins to fill." }
     return if known is :hole(_) { "No hole. It has healed over." } else { "No hole." }
   }

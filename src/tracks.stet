@@ -5,11 +5,9 @@ import ./circuit { Hour, dawn, dusk }
 import ./clock { Day, Tick, day_of, hour_of, tick_at, ticks_per_day }
 import ./duel { Duel }
 import ./grove { Grove, Marmoset, Tree, travel_hours }
-import ./history { last_stop_time, other_dug, other_emptied, other_emptied_at }
-import ./notebook {
-  Notebook, findings_show_absence, notebook_only_grows, other_kept_it_open, sightings_are_true,
-  unknown_holes_are_the_others,
-}
+import ./history { other_emptied_at }
+import ./meals { shows_visit, sightings, sightings_are_final, sightings_are_true }
+import ./notebook { Notebook, findings_show_absence, notebook_only_grows }
 import ./woods { Visit, has_healed }
 
 pub table Mark | symbol: Str {
@@ -27,7 +25,7 @@ pub data Threat { at: Tick, seen_on: Int }
 // Returns the other marmoset's known visits to a tree on recent days, as times of today. They're in
 // order of time, and then of day.
 pub fn threats(notebook: Notebook, tree: Tree, today: Day) -> List<Threat> {
-  recent = notebook.sightings(tree).filter(then => day_of(then) >= first_recent_day(today))
+  recent = sightings(notebook, tree).filter(then => day_of(then) >= first_recent_day(today))
   moved = recent.map(then => {
     Threat { at: then + (today - day_of(then)) * ticks_per_day, seen_on: day_of(then) }
   })
@@ -37,11 +35,11 @@ pub fn threats(notebook: Notebook, tree: Tree, today: Day) -> List<Threat> {
 
 // Returns whether the other marmoset visited a tree at an hour of its own clock.
 pub fn mark(notebook: Notebook, tree: Tree, day: Day, hour: Hour) -> Mark {
-  claim (result is :came) == notebook.shows_visit(tree, tick_at(notebook.who.other(), day, hour))
+  claim (result is :came) == shows_visit(notebook, tree, tick_at(notebook.who.other(), day, hour))
 
   other = notebook.who.other()
   then = tick_at(other, day, hour)
-  if notebook.sightings(tree).has(then) { return :came }
+  if sightings(notebook, tree).has(then) { return :came }
 
   if notebook.visits.any(visit => visit.tree == tree and rules_out(notebook.grove, visit, then)) {
     return :stayed_away
@@ -64,23 +62,8 @@ fn is_within_reach(who: Marmoset, tree: Tree, hour: Hour) -> Bool {
   dawn + distance <= hour <= dusk - distance
 }
 
-// What a full hole shows of the other marmoset, though it dates no visit.
-pub type FullHole =
-  | dug_by_other  // This marmoset knew of no hole here.
-  | untouched     // The chart has only dots since this marmoset emptied the hole.
-  | other_came    // Otherwise the hole would have healed since then.
-  | no_telling
-
-// `index` is the visit that found the hole full.
-pub fn read_full_hole(notebook: Notebook, index: Size) -> FullHole {
-  meal = notebook.visits[index]
-  :hole(emptied) = notebook.knowledge_before(index, meal.tree) else return :dug_by_other
-  if has_healed(emptied, meal.at) { return :other_came }
-  if has_only_dots(notebook, meal.tree, emptied, meal.at) { :untouched } else { :no_telling }
-}
-
 // Looks between two of the marmoset's own ticks, where the other acts on every second one.
-fn has_only_dots(notebook: Notebook, tree: Tree, after: Tick, before: Tick) -> Bool {
+pub fn has_only_dots(notebook: Notebook, tree: Tree, after: Tick, before: Tick) -> Bool {
   claim every then: Tick {
     if result and after < then < before and then % 2 != after % 2 {
       mark(notebook, tree, day_of(then), hour_of(then)) is :stayed_away
@@ -117,36 +100,14 @@ pub proof fn marks_are_final(duel: Duel, later: Duel, tree: Tree, day: Day, hour
   }
 
   spec then = tick_at(:rival, day, hour)
-  notebook_only_grows(duel.woods, later.woods, :player, tree, then)
+  notebook_only_grows(duel.woods, later.woods, :player)
+  sightings_are_final(duel.woods, later.woods, :player, tree, then)
   marks_are_true(later, tree, day, hour)
   ruling_out_is_sound(later, tree, then)
 }
 
-// A full hole's report never lies about what the rival did after the player's last stop there.
-pub proof fn full_holes_are_read_truly(duel: Duel, index: Size) {
-  require index < duel.notebook(:player).visits.size
-
-  spec notebook = duel.notebook(:player)
-  spec visits = duel.woods.visits
-  spec meal = notebook.visits[index]
-  spec since = last_stop_time(notebook.visits[..index], meal.tree)
-  claim if meal.found is :sap(_) and read_full_hole(notebook, index) returns reading {
-    match reading {
-      :dug_by_other => other_dug(visits, :player, meal.tree, since, meal.at)
-      :untouched => not other_emptied(visits, :player, meal.tree, since, meal.at)
-      :other_came => other_emptied(visits, :player, meal.tree, since, meal.at)
-      :no_telling => true
-    }
-  }
-
-  unknown_holes_are_the_others(duel.woods, :player, index)
-  other_kept_it_open(duel.woods, :player, index)
-  if notebook.knowledge_before(index, meal.tree) is :hole(emptied) {
-    dots_show_absence(duel, meal.tree, emptied, meal.at)
-  }
-}
-
-proof fn dots_show_absence(duel: Duel, tree: Tree, after: Tick, before: Tick) {
+// Where the chart has only dots between two of the player's visits, the rival didn't come.
+pub proof fn dots_show_absence(duel: Duel, tree: Tree, after: Tick, before: Tick) {
   require after % 2 == 0 and before % 2 == 0
 
   spec is_dotted = has_only_dots(duel.notebook(:player), tree, after, before)
