@@ -1,7 +1,11 @@
 // What a meal tells a marmoset about the other one.
+//
+// A Clue is what the meal's size shows. The rival's plans and the charts in tracks.stet are built
+// from those. A Reading adds what the marmoset knew before and what the chart shows, and is what
+// the evening report puts into words.
 import ./clock { Tick }
 import ./duel { Duel }
-import ./grove { Marmoset, Tree }
+import ./grove { Drops, Marmoset, Tree }
 import ./history { last_stop_time, nobody_came_between, other_dug, other_emptied, other_emptied_at }
 import ./lemmas {
   emptied_at_is_last_stop, forgotten_holes_have_healed, nobody_came_until_healed, position_of,
@@ -11,9 +15,8 @@ import ./notebook {
   Notebook, notebook_only_grows, other_kept_it_open, unknown_holes_are_the_others, visits_by,
 }
 import ./tracks { dots_show_absence, has_only_dots }
-import ./woods { Woods, emptied_at, has_healed }
+import ./woods { Woods, emptied_at, gathered, has_healed }
 
-// What the size of a meal shows by itself. The rival plans from these.
 pub type Clue =
   | untouched            // The other marmoset hasn't drunk here since this one did.
   | other_came_at(Tick)  // The other marmoset drank here at that time, or finished digging.
@@ -52,19 +55,51 @@ pub spec fn shows_visit(notebook: Notebook, tree: Tree, then: Tick) -> Bool {
   }
 }
 
-// What a full hole shows of the other marmoset, though it dates no visit.
-pub type FullHole =
-  | dug_by_other  // This marmoset knew of no hole here.
-  | untouched     // The chart has only dots since this marmoset emptied the hole.
-  | other_came    // Otherwise the hole would have healed since then.
-  | no_telling
+// `expected` is what the hole would have held if it had stayed open and been left alone.
+pub type Reading =
+  | no_hole    // There's none, and the marmoset knew of none.
+  | healed     // There's none, though it knew of one.
+  | new_hole   // It has dug one.
+  | untouched  // Either the clue or the chart shows that the other hasn't emptied it since.
 
-// `index` is the visit that found the hole full.
-pub fn read_full_hole(notebook: Notebook, index: Size) -> FullHole {
+  // The clue dates the other's visit.
+  | other_drank(then: Tick, expected: Drops)     // The hole can't have healed by then.
+  | other_was_here(then: Tick, expected: Drops)  // It may have healed, and been dug again.
+  | others_hole(then: Tick)                      // The marmoset knew of no hole here.
+
+  // The hole is full, which dates no visit.
+  | full_others_hole  // The marmoset knew of no hole here.
+  | full_kept_open    // The hole would have healed if the other hadn't come.
+  | full_no_telling
+
+pub fn read_visit(notebook: Notebook, index: Size) -> Reading {
+  visit = notebook.visits[index]
+  known = notebook.knowledge_before(index, visit.tree)
+  clue = read_clue(notebook, index) else {
+    if visit.found is :new_hole { return :new_hole }
+    return if known is :hole(_) { :healed } else { :no_hole }
+  }
+
+  match clue {
+    :untouched => :untouched
+    :brimming => read_full_hole(notebook, index)
+    :other_came_at(then) => {
+      :hole(emptied) = known else return :others_hole(then)
+      expected = gathered(notebook.grove.flow(visit.tree), visit.at - emptied)
+      if known.is_surely_open(then) {
+        :other_drank(then, expected)
+      } else {
+        :other_was_here(then, expected)
+      }
+    }
+  }
+}
+
+fn read_full_hole(notebook: Notebook, index: Size) -> Reading {
   meal = notebook.visits[index]
-  :hole(emptied) = notebook.knowledge_before(index, meal.tree) else return :dug_by_other
-  if has_healed(emptied, meal.at) { return :other_came }
-  if has_only_dots(notebook, meal.tree, emptied, meal.at) { :untouched } else { :no_telling }
+  :hole(emptied) = notebook.knowledge_before(index, meal.tree) else return :full_others_hole
+  if has_healed(emptied, meal.at) { return :full_kept_open }
+  if has_only_dots(notebook, meal.tree, emptied, meal.at) { :untouched } else { :full_no_telling }
 }
 
 // A clue never lies, and none goes missing. Since the cases exclude each other, this also says that
@@ -145,10 +180,11 @@ pub proof fn full_holes_are_read_truly(duel: Duel, index: Size) {
   spec since = last_stop_time(notebook.visits[..index], meal.tree)
   claim if meal.found is :sap(_) and read_full_hole(notebook, index) returns reading {
     match reading {
-      :dug_by_other => other_dug(visits, :player, meal.tree, since, meal.at)
+      :full_others_hole => other_dug(visits, :player, meal.tree, since, meal.at)
       :untouched => not other_emptied(visits, :player, meal.tree, since, meal.at)
-      :other_came => other_emptied(visits, :player, meal.tree, since, meal.at)
-      :no_telling => true
+      :full_kept_open => other_emptied(visits, :player, meal.tree, since, meal.at)
+      :full_no_telling => true
+      else => false
     }
   }
 

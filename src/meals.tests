@@ -12,11 +12,11 @@ test "a small meal tells when the other marmoset came" {
   expect read_clue(mine, 0) is none
   expect read_clue(mine, 1) == :untouched
   expect read_clue(mine, 2) == :other_came_at(19)
-  expect mine.knowledge_before(2, :fig) == :hole(16) and mine.total() == 20 + 15
+  expect read_visit(mine, 2) == :other_drank(19, 30) and mine.total() == 20 + 15
 
   theirs = Notebook.of(woods, :rival)
   expect theirs.visits.size == 1 and read_clue(theirs, 0) == :other_came_at(16)
-  expect theirs.knowledge_before(0, :fig) == :never_visited
+  expect read_visit(theirs, 0) == :others_hole(16)
 }
 
 test "a full hole hides a robbery" {

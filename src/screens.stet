@@ -4,7 +4,7 @@ import unicode
 import ./circuit { Action, Circuit, Stop, dawn, dusk }
 import ./clock { Day, Tick, day_of, hour_text, last_day, sap_tick, ticks_per_day, time_of_day }
 import ./grove { Grove, Tree }
-import ./meals { read_clue, read_full_hole, sightings }
+import ./meals { read_visit, sightings }
 import ./notebook { Notebook }
 import ./tracks { Threat, threats }
 import ./woods { days_to_heal, gathered, has_healed }
@@ -186,31 +186,20 @@ pub fn evening(notebook: Notebook, day: Day) -> Text {
 
 fn finding(notebook: Notebook, index: Size) -> Text {
   visit = notebook.visits[index]
-  known = notebook.knowledge_before(index, visit.tree)
-  clue = read_clue(notebook, index) else {
-    if visit.found is :new_hole { return "Your hole is dug, and begins to fill." }
-    return if known is :hole(_) { "No hole. It has healed over." } else { "No hole." }
-  }
-
   meal = drops(visit.drops())
-  untouched = "{meal}, untouched since your last visit."
-  match (clue, known) {
-    (:untouched, _) => untouched
-    (:brimming, _) => match read_full_hole(notebook, index) {
-      :dug_by_other => "The rival has dug here! {meal}, a full hole."
-      :untouched => untouched
-      :other_came => "{meal}. It's full, but the rival has been here since you."
-      :no_telling => "{meal}. It's full, so no telling who came."
-    }
-    (:other_came_at(then), :hole(emptied)) => {
-      expected = gathered(notebook.grove.flow(visit.tree), visit.at - emptied)
-
-      // If the hole could have healed by then, the rival may have dug a new one.
-      deed = if known.is_surely_open(then) { "drank" } else { "was here" }
-      "Only {visit.drops()} of {expected} drops! The rival {deed} {moment(then, visit.at)}."
-    }
-    (:other_came_at(then), _) =>
-      "The rival's hole! {meal}, so it was here {moment(then, visit.at)}."
+  match read_visit(notebook, index) {
+    :no_hole => "No hole."
+    :healed => "No hole. It has healed over."
+    :new_hole => "Your hole is dug, and begins to fill."
+    :untouched => "{meal}, untouched since your last visit."
+    :other_drank(then, expected) =>
+      "Only {visit.drops()} of {expected} drops! The rival drank {moment(then, visit.at)}."
+    :other_was_here(then, expected) =>
+      "Only {visit.drops()} of {expected} drops! The rival was here {moment(then, visit.at)}."
+    :others_hole(then) => "The rival's hole! {meal}, so it was here {moment(then, visit.at)}."
+    :full_others_hole => "The rival has dug here! {meal}, a full hole."
+    :full_kept_open => "{meal}. It's full, but the rival has been here since you."
+    :full_no_telling => "{meal}. It's full, so no telling who came."
   }
 }
 
