@@ -1,5 +1,5 @@
 import ./helpers { Wish, circuit_from }
-import ./screens
+import ./prompts
 
 // Returns the stops that a line plans, or what the player is told is wrong with it.
 fn outcome(line: Str) -> Text {
@@ -85,7 +85,7 @@ test "a stop that's too early is refused with advice that holds" (wishes: List<W
 
 // The commands are read from the help, so that a new one is covered too.
 test "a command that's cut short is never taken for a new plan" {
-  names = screens.help().replace(",", " ").words().filter(word => outcome(word) == "not a plan")
+  names = prompts.help().replace(",", " ").words().filter(word => outcome(word) == "not a plan")
   expect ["plan", "go", "track", "map", "notes", "help", "quit"].all(name => names.has(name))
 
   for name in names {

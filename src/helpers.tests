@@ -1,6 +1,9 @@
 // What the tests of several modules share.
 import ./circuit { Action, Circuit }
+import ./clock { tick_at }
 import ./grove { Flow, Grove, Marmoset, Tree }
+import ./notebook { Notebook }
+import ./woods { Woods }
 
 // Every hole gathers 10 drops an hour, and is full after 8 hours.
 pub fn even_grove() -> Grove {
@@ -23,4 +26,20 @@ pub fn circuit_from(who: Marmoset, wishes: [Wish]) -> Circuit {
   }
 
   circuit
+}
+
+// Two days in which the player comes upon every kind of finding.
+pub fn eventful_notebook() -> Notebook {
+  var woods = Woods.new(even_grove())
+  woods.visit(:player, :acacia, :dig, tick_at(:player, 1, 11))
+  woods.visit(:rival, :cedar, :dig, tick_at(:rival, 1, 11))
+  woods.visit(:rival, :balsa, :dig, tick_at(:rival, 1, 16))
+  woods.visit(:player, :acacia, :drink, tick_at(:player, 2, 7))
+  woods.visit(:player, :acacia, :drink, tick_at(:player, 2, 8))
+  woods.visit(:player, :balsa, :drink, tick_at(:player, 2, 10))
+  woods.visit(:player, :cedar, :drink, tick_at(:player, 2, 12))
+  woods.visit(:rival, :balsa, :drink, tick_at(:rival, 2, 13))
+  woods.visit(:player, :balsa, :drink, tick_at(:player, 2, 14))
+  woods.visit(:player, :dragon, :drink, tick_at(:player, 2, 16))
+  Notebook.of(woods, :player)
 }

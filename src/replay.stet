@@ -5,8 +5,8 @@ import ./duel { Duel, lead_in }
 import ./grove { Marmoset }
 import ./meals { sightings }
 import ./notebook { Notebook }
-import ./screens { drops }
 import ./woods { Visit, Woods }
+import ./wording { drops }
 
 const label_width = 12
 const tick_width = 3

@@ -5,9 +5,12 @@ import ./circuit { Circuit }
 import ./clock { Day }
 import ./commands
 import ./duel { Duel }
+import ./evening { evening }
 import ./grove { Grove }
+import ./morning { map, morning, notes }
+import ./prompts { help, prompt }
 import ./replay { replay }
-import ./screens
+import ./timetable { timetable }
 
 const no_plan = "You have no plan yet."
 
@@ -25,12 +28,7 @@ pub fn Session.today(self) -> Day? {
 }
 
 pub fn Session.opening(self) -> Text uses nothing {
-  paragraphs([
-    "WHO DRANK MY SAP",
-    screens.help(),
-    screens.morning(@duel.notebook(:player), 1),
-    screens.prompt(@plan),
-  ])
+  paragraphs(["WHO DRANK MY SAP", help(), morning(@duel.notebook(:player), 1), prompt(@plan)])
 }
 
 // It uses no port, so that its result, which `keeps_rival_hidden` covers, is all that it can tell.
@@ -46,7 +44,7 @@ pub fn Session.reply(edit self, day: Day, line: Str) -> Text uses nothing {
   claim @duel.woods.continues(old @duel.woods) and @duel.seed == old @duel.seed
 
   answer = @answer(day, line)
-  paragraphs([answer, if @today() is none { "" } else { screens.prompt(@plan) }])
+  paragraphs([answer, if @today() is none { "" } else { prompt(@plan) }])
 }
 
 fn Session.answer(edit self, day: Day, line: Str) -> Text {
@@ -54,18 +52,18 @@ fn Session.answer(edit self, day: Day, line: Str) -> Text {
   match command {
     :plan(circuit) => {
       @plan = circuit
-      screens.timetable(@duel.notebook(:player), day, circuit)
+      timetable(@duel.notebook(:player), day, circuit)
     }
     :show_plan => {
       circuit = @plan else return no_plan
-      screens.timetable(@duel.notebook(:player), day, circuit)
+      timetable(@duel.notebook(:player), day, circuit)
     }
     :go => @go(day)
     :track(some(tree)) => charts.chart(@duel.notebook(:player), tree, day)
     :track(none) => charts.summary(@duel.notebook(:player), day)
-    :map => screens.map(@duel.woods.grove)
-    :notes => screens.notes(@duel.notebook(:player))
-    :help => screens.help()
+    :map => map(@duel.woods.grove)
+    :notes => notes(@duel.notebook(:player))
+    :help => help()
     :quit => {
       @has_quit = true
       ""
@@ -80,9 +78,9 @@ fn Session.go(edit self, day: Day) -> Text {
   @plan = circuit.repeated()
 
   notebook = @duel.notebook(:player)
-  evening = screens.evening(notebook, day)
-  tomorrow = @duel.today() else return evening
-  "{evening}\n\n{screens.morning(notebook, tomorrow)}"
+  report = evening(notebook, day)
+  tomorrow = @duel.today() else return report
+  "{report}\n\n{morning(notebook, tomorrow)}"
 }
 
 // The player learns about the rival only from holes that it visits. Two duels that look alike give

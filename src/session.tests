@@ -98,7 +98,7 @@ test "the player is told nothing about where the rival went, but by meals" (
   var one = Session { duel: Duel.new(even_grove(), seeds.0) }
   var other = Session { duel: Duel.new(even_grove(), seeds.1) }
   for wishes in days {
-    plan = screens.typed_form(circuit_from(:player, wishes))
+    plan = prompts.typed_form(circuit_from(:player, wishes))
     for line in ["plan", plan, "map", "notes", "track", "track b", "track d", "go"] {
       replies = (one.type_line(line), other.type_line(line))
       if one.duel.notebook(:player) != other.duel.notebook(:player) { return }
@@ -110,18 +110,18 @@ test "the player is told nothing about where the rival went, but by meals" (
 // Plays all eight days, and compares the whole of each reply to `go` with the referee's.
 fn check_duel(seed: u32, player: fn(Duel, Day) -> Circuit) {
   var session = Session.new(seed)
-  map = screens.map(session.duel.woods.grove)
+  drawn = map(session.duel.woods.grove)
   var referee = Referee.new(session.duel.woods.grove)
   for day in 1..=8 {
     mine = player(session.duel, day)
     theirs = rival.plan(session.duel.notebook(:rival), day, seed)
-    timetable = session.type_line(screens.typed_form(mine))
-    promises = timetable.lines().filter(line => {
+    reply = session.type_line(prompts.typed_form(mine))
+    promises = reply.lines().filter(line => {
       ["expect", "comes", "look", "until"].any(word => line.contains(word))
     })
 
     expect promises.map(line => copy line) == referee.promises(mine.stops)
-    expect timetable.contains("{referee.ending(mine.stops)}\n\nYour plan: ")
+    expect reply.contains("{referee.ending(mine.stops)}\n\nYour plan: ")
     expect session.type_line("notes").starts_with("\n{referee.notes()}\n\nYour plan: ")
     if day > 1 {
       expect session.answer_to("track") == referee.summary()
@@ -132,7 +132,7 @@ fn check_duel(seed: u32, player: fn(Duel, Day) -> Circuit) {
 
     var screen: List<Text> = [referee.play(mine.stops, theirs.stops)]
     if day < 8 {
-      screen.extend([referee.heading(), map])
+      screen.extend([referee.heading(), drawn])
       if referee.has_notes() { screen.push(referee.notes()) }
       drinks = mine.stops.map(stop => "{stop.tree.name} at {stop.start}").join(", ")
       screen.push(
@@ -188,9 +188,9 @@ test "a player who comes back now and then is told just what the referee saw" (
 
 test "the opening and the map command show the duel's own grove" (seed: u32) {
   var session = Session.new(seed)
-  map = screens.map(session.duel.woods.grove)
-  expect session.opening().contains("=== Day 1 of 8. You've drunk 0 drops. ===\n\n{map}\n\n")
-  expect session.type_line("map") == "\n{map}\n\nType a circuit, such as: dig acacia, dig balsa"
+  drawn = map(session.duel.woods.grove)
+  expect session.opening().contains("=== Day 1 of 8. You've drunk 0 drops. ===\n\n{drawn}\n\n")
+  expect session.type_line("map") == "\n{drawn}\n\nType a circuit, such as: dig acacia, dig balsa"
 }
 
 test "there are no tracks on day 1, but a bad line is still refused" {

@@ -2,7 +2,7 @@
 //
 // Here a visit is a drink from a hole, or the end of a dig. A look that finds no hole isn't one.
 import ./circuit { Hour, dawn, dusk }
-import ./clock { Day, Tick, day_of, hour_of, tick_at, ticks_per_day }
+import ./clock { Day, Tick, day_of, hour_of, tick_at }
 import ./duel { Duel }
 import ./grove { Grove, Marmoset, Tree, travel_hours }
 import ./history { other_emptied_at }
@@ -18,20 +18,6 @@ pub table Mark | symbol: Str {
 
 // The recent days are the last three played, or all if there are fewer.
 pub fn first_recent_day(today: Day) -> Day { max(today - 3, 1) }
-
-// `at` is the same time of day, but today.
-pub data Threat { at: Tick, seen_on: Int }
-
-// Returns the other marmoset's known visits to a tree on recent days, as times of today. They're in
-// order of time, and then of day.
-pub fn threats(notebook: Notebook, tree: Tree, today: Day) -> List<Threat> {
-  recent = sightings(notebook, tree).filter(then => day_of(then) >= first_recent_day(today))
-  moved = recent.map(then => {
-    Threat { at: then + (today - day_of(then)) * ticks_per_day, seen_on: day_of(then) }
-  })
-
-  moved.sorted_by(threat => (threat.at, threat.seen_on))
-}
 
 // Returns whether the other marmoset visited a tree at an hour of its own clock.
 pub fn mark(notebook: Notebook, tree: Tree, day: Day, hour: Hour) -> Mark {
