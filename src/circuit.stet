@@ -57,9 +57,15 @@ spec fn finish(stop: Stop) -> Int {
 }
 
 pub type Misfit =
-  | too_early(tree: Tree, earliest: Int)  // The stop would fit, but not so soon.
-  | out_of_reach(Tree)                    // It's too soon, and the marmoset can't come before dusk.
-  | too_late(tree: Tree, home_at: Int)    // After this stop, it would get home after dusk.
+  // The stop starts before the marmoset could be there, but it would fit at that hour.
+  | too_early(tree: Tree, earliest: Int)
+
+  // The stop starts before the marmoset could be there, which is at dusk or later. One that's typed
+  // with no hour starts on arrival, so it's never too soon, and gets `too_late`.
+  | out_of_reach(Tree)
+
+  // After this stop, made no sooner than the marmoset could be there, it would get home after dusk.
+  | too_late(tree: Tree, home_at: Int)
 
 // Returns the circuit of a marmoset that stays in its nest.
 pub fn Circuit.new(who: Marmoset) -> Circuit {
@@ -93,14 +99,28 @@ pub fn Circuit.add(edit self, tree: Tree, action: Action, start: Int) {
     dawn <= hour <= dusk and fits_in_day(@who, @stops + [Stop { tree, action, start: hour }])
   }
 
-  earliest = @arrival(tree.place)
-  if start < earliest and earliest >= dusk { fail Misfit.out_of_reach(tree) }
+  if start < @arrival(tree.place) { fail @misfit_when_early(tree, action) }
 
-  home_at = max(start, earliest) + action.hours + travel_hours(tree.place, @who.nest)
+  home_at = @home_after(tree, action, start)
   if home_at > dusk { fail Misfit.too_late(tree, home_at) }
-  if start < earliest { fail Misfit.too_early(tree, earliest) }
 
   @stops.push(Stop { tree, action, start })
+}
+
+// A stop that starts too soon is judged from the earliest hour that it could start, so that the
+// player is never sent to an hour that would be refused too. A tree that's out of reach would also
+// make the marmoset late, so that plainer reason has to come first.
+fn Circuit.misfit_when_early(self, tree: Tree, action: Action) -> Misfit {
+  earliest = @arrival(tree.place)
+  if earliest >= dusk { return :out_of_reach(tree) }
+
+  home_at = @home_after(tree, action, earliest)
+  if home_at > dusk { :too_late(tree, home_at) } else { :too_early(tree, earliest) }
+}
+
+// Returns when the marmoset would be back in its nest, if this stop were its last.
+fn Circuit.home_after(self, tree: Tree, action: Action, start: Int) -> Int {
+  start + action.hours + travel_hours(tree.place, @who.nest)
 }
 
 // Returns the same circuit for another day, with a drink in place of each dig.

@@ -23,12 +23,15 @@ pub fn parse(line: Str) -> Command {
     "" => :blank
     "plan" => :show_plan
     "go" => :go
-    "g" => fail Mistake.go_or_guava
     "map" => :map
     "notes" => :notes
     "help" | "?" => :help
     "quit" => :quit
     "rest" => :plan(Circuit.new(:player))
+
+    // This is the only start of a command that's also the start of a tree. Taken for Guava, it
+    // would replace the plan of a player who meant to follow it.
+    "g" => fail Mistake.go_or_guava
     else => :plan(parse_circuit(words))
   }
 }
