@@ -5,10 +5,29 @@ import ./duel { Duel }
 import ./grove { Tree }
 import ./history { other_emptied_at }
 import ./notebook { Notebook }
-import ./tracks { first_recent_day, mark, marks_are_true }
+import ./tracks { Mark, first_recent_day, mark, marks_are_true, recent_days }
 
 const no_tracks = "You have no tracks yet."
 const column_width = 6
+
+// The cell of a summary for some days with a dot, and the rest unknown.
+const partly_known: Text = Mark.stayed_away.symbol + Mark.unknown.symbol
+
+const chart_key: Text = [
+  "  {Mark.came.symbol} the rival drank or ended a dig",
+  "{Mark.stayed_away.symbol} it didn't",
+  "{Mark.unknown.symbol} no telling",
+].join("    ")
+
+const summary_key: Text = [
+  "  Of the last {recent_days} days:",
+  key_line("1/2", "the rival came on 1 of the 2 when you can tell"),
+  key_line(Mark.stayed_away.symbol, "it came on none"),
+  key_line(partly_known, "it stayed away on some, and you can't tell on the rest"),
+  key_line(Mark.unknown.symbol, "you can't tell on any"),
+].join("\n")
+
+fn key_line(cell: Str, meaning: Str) -> Text { "{cell.pad_start(5)}  {meaning}" }
 
 // Has a row for each day before today.
 pub fn chart(notebook: Notebook, tree: Tree, today: Day) -> Text {
@@ -19,7 +38,7 @@ pub fn chart(notebook: Notebook, tree: Tree, today: Day) -> Text {
     lines.push(row("Day {day}", hour => mark(notebook, tree, day, hour).symbol))
   }
 
-  lines.push("\n  X the rival drank or ended a dig    . it didn't    ? no telling")
+  lines.push("\n{chart_key}")
   lines.join("\n")
 }
 
@@ -32,11 +51,7 @@ pub fn summary(notebook: Notebook, today: Day) -> Text {
     lines.push(row(tree.title, hour => tally(notebook, tree, today, hour)))
   }
 
-  lines.push("\n  Of the last 3 days:")
-  lines.push("  1/2  the rival came on 1 of the 2 when you can tell")
-  lines.push("    .  it came on none")
-  lines.push("   .?  it stayed away on some, and you can't tell on the rest")
-  lines.push("    ?  you can't tell on any")
+  lines.push("\n{summary_key}")
   lines.join("\n")
 }
 
@@ -51,11 +66,12 @@ fn tally(notebook: Notebook, tree: Tree, today: Day, hour: Hour) -> Text {
   }
 
   if came > 0 { return "{came}/{came + stayed_away}" }
-  if unknown == 0 { "." } else if stayed_away > 0 { ".?" } else { "?" }
+  if unknown == 0 { return Mark.stayed_away.symbol }
+  if stayed_away == 0 { Mark.unknown.symbol } else { partly_known }
 }
 
 // A plain dot never hides a visit: the rival stayed away at that time on each of the last three
-// days.
+// days. This has its own 3, so that the promise can't shrink with `recent_days`.
 pub proof fn summary_dots_are_true(duel: Duel, tree: Tree, today: Day, hour: Hour, day: Day) {
   require today - 3 <= day < today
 

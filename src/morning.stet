@@ -6,6 +6,8 @@ import ./meals { sightings }
 import ./notebook { Notebook }
 import ./wording { drops }
 
+const sightings_in_notes = 3
+
 pub fn morning(notebook: Notebook, day: Day) -> Text {
   heading = "=== Day {day} of {last_day}. You've drunk {drops(notebook.total())}. ==="
   if notebook.visits.is_empty() { return "{heading}\n\n{map(notebook.grove)}" }
@@ -46,7 +48,7 @@ pub fn notes(notebook: Notebook) -> Text {
       :hole(emptied) => date(emptied)
     }
 
-    latest_sightings = sightings(notebook, tree).last_items(3).map(at => date(at))
+    latest_sightings = sightings(notebook, tree).last_items(sightings_in_notes).map(at => date(at))
     rows.push([tree.title, last_visit, latest_sightings.join(", ")])
   }
 

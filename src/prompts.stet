@@ -1,6 +1,7 @@
 // Tells the player what can be typed: the help, and the prompt that ends each reply.
 import ./circuit { Action, Circuit, dawn, dusk }
 import ./clock { hour_text, last_day }
+import ./tracks { recent_days }
 import ./woods { days_to_heal }
 
 pub fn help() -> Text {
@@ -23,7 +24,7 @@ pub fn help() -> Text {
       plan                    see your plan's timetable again
       go                      follow your plan
       track balsa             chart when the rival came to a tree, day by day
-      track                   sum up the last 3 days, for all the trees
+      track                   sum up the last {recent_days} days, for all the trees
       map, notes, help, quit
     """
 }

@@ -16,8 +16,11 @@ pub table Mark | symbol: Str {
   unknown      | "?"
 }
 
-// The recent days are the last three played, or all if there are fewer.
-pub fn first_recent_day(today: Day) -> Day { max(today - 3, 1) }
+// How far back `track` alone and a timetable's warnings look.
+pub const recent_days = 3
+
+// The recent days are the last ones played, or all if there are too few.
+pub fn first_recent_day(today: Day) -> Day { max(today - recent_days, 1) }
 
 // Returns whether the other marmoset visited a tree at an hour of its own clock.
 pub fn mark(notebook: Notebook, tree: Tree, day: Day, hour: Hour) -> Mark {
