@@ -1,7 +1,8 @@
-import ./circuit { Action }
+// What the evening report says of each meal, full holes included. For healing, see healing.tests.
 import ./clock { tick_at }
 import ./grove { Flow, Grove }
-import ./helpers { even_grove, eventful_notebook }
+import ./helpers { after_days, answer_to, even_grove, eventful_notebook, type_line }
+import ./session { Session }
 import ./woods { Woods }
 
 test "the evening tells each finding, and what it gives away" {
@@ -54,31 +55,73 @@ test "every time that the rival could come is dated rightly, from any later day"
   }
 }
 
-test "a hole that the player found healed is forgotten, so the next one there is the rival's" {
-  var woods = Woods.new(even_grove())
-  woods.visit(:player, :fig, :dig, tick_at(:player, 1, 12))
-  woods.visit(:player, :fig, :drink, tick_at(:player, 4, 8))
-  woods.visit(:player, :fig, :drink, tick_at(:player, 4, 9))
-  woods.visit(:rival, :fig, :dig, tick_at(:rival, 4, 12))
-  woods.visit(:player, :fig, :drink, tick_at(:player, 4, 14))
-  expect evening(Notebook.of(woods, :player), 4) == """
-    How day 4 went:
-      08:00  Fig     No hole. It has healed over.
-      09:00  Fig     No hole.
-      14:00  Fig     The rival's hole! 15 drops, so it was here at 12:30.
-    """
+// Plays a day with each plan, and returns the last line of the last evening's report.
+fn last_report(plans: [Str]) -> Text {
+  var session = after_days(2, plans[..plans.size - 1])
+  _ = type_line(edit session, plans[plans.size - 1])
+  answer_to(edit session, "go").cut_last('\n').1 else panic("the player stayed home")
 }
 
-test "a clue says that the rival drank only if it can't have dug a new hole" {
-  (action, hour, told) = each(
-    (Action.drink, 11, "Only 35 of 80 drops! The rival drank at 11:30."),
-    (Action.dig, 11, "Only 35 of 80 drops! The rival drank at 11:30."),
-    (Action.dig, 12, "Only 25 of 80 drops! The rival was here at 12:30."),
-  )
+test "no sap gathers at night" {
+  expect last_report(["dig a at 13", "a at 7"])
+    == "  07:00  Acacia  4 drops, untouched since your last visit."
+}
 
-  var woods = Woods.new(even_grove())
-  woods.visit(:player, :fig, :dig, tick_at(:player, 1, 12))
-  woods.visit(:rival, :fig, action, tick_at(:rival, 3, hour))
-  woods.visit(:player, :fig, :drink, tick_at(:player, 3, 15))
-  expect finding(Notebook.of(woods, :player), 1) == told
+test "a drink that starts as its dig ends finds nothing yet" {
+  var session = Session.new(2)
+  expect answer_to(edit session, "dig a a") == """
+      07:00  Acacia  dig until 11:00
+      11:00  Acacia  expect 0 drops
+      13:00  home
+    """
+  expect answer_to(edit session, "go") == """
+    How day 1 went:
+      11:00  Acacia  Your hole is dug, and begins to fill.
+      11:00  Acacia  0 drops, untouched since your last visit.
+    """
+  expect type_line(edit session, "plan").contains("\nYour plan: acacia at 7, acacia at 11\n")
+}
+
+test "a dig ends in a drink from a hole that the player didn't know of" {
+  expect last_report(["rest", "dig d"])
+    == "  11:00  Dragon  The rival's hole! 35 drops, so it was here at 07:30."
+  expect after_days(2, ["rest", "dig d"]).closing().contains("Day 2 you   D~~dig~~~~~~~~~~~~~~35* ")
+}
+
+test "the rival comes just ahead once, and leaves one drop" {
+  var session = after_days(159, ["dig a", "a at 13", "a at 13"])
+  _ = type_line(edit session, "a at 13")
+  expect answer_to(edit session, "go")
+    == "How day 4 went:\n  13:00  Acacia  Only 1 of 16 drops! The rival drank at 12:30."
+
+  _ = type_line(edit session, "quit")
+  expect session.closing().contains("\nThe rival drank 748 drops, and came just ahead 1 time.\n")
+}
+
+// Acacia takes 14 hours to fill.
+test "a full hole is untouched if its sap has been gathering since the player emptied it" {
+  expect last_report(["dig a", "a at 13"])
+    == "  13:00  Acacia  28 drops, untouched since your last visit."
+  expect last_report(["dig a", "a at 14"])
+    == "  14:00  Acacia  28 drops. It's full, so no telling who came."
+}
+
+// The rival can be at Acacia only from 09:30 to 15:30.
+test "a full hole is untouched if the rival couldn't get there before its sap began to gather" {
+  expect last_report(["dig a", "a at 16", "rest", "a at 11"])
+    == "  11:00  Acacia  28 drops, untouched since your last visit."
+  expect last_report(["dig a", "a at 16", "rest", "a at 12"])
+    == "  12:00  Acacia  28 drops. It's full, so no telling who came."
+}
+
+test "a full hole after more than two days shows that the rival came, but dates no visit" {
+  var session = after_days(2, ["dig a dig b", "rest", "rest"])
+  _ = type_line(edit session, "b at 14")
+  expect answer_to(edit session, "go") == """
+    How day 4 went:
+      14:00  Balsa   100 drops. It's full, but the rival has been here since you.
+    """
+  expect answer_to(edit session, "notes").lines()[2] == "  Balsa   day 4 14:00"
+  expect not answer_to(edit session, "track b").contains("X")
+  expect session.closing().contains("You found out 0 of the rival's")
 }

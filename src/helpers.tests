@@ -3,6 +3,7 @@ import ./circuit { Action, Circuit }
 import ./clock { tick_at }
 import ./grove { Flow, Grove, Marmoset, Tree }
 import ./notebook { Notebook }
+import ./session { Session }
 import ./woods { Woods }
 
 // Every hole gathers 10 drops an hour, and is full after 8 hours.
@@ -42,4 +43,29 @@ pub fn eventful_notebook() -> Notebook {
   woods.visit(:player, :balsa, :drink, tick_at(:player, 2, 14))
   woods.visit(:player, :dragon, :drink, tick_at(:player, 2, 16))
   Notebook.of(woods, :player)
+}
+
+pub fn type_line(edit session: Session, line: Str) -> Text {
+  session.reply(session.today() else panic("the duel is over"), line)
+}
+
+// Returns the first paragraph of the reply, which leaves out any key and the prompt.
+pub fn answer_to(edit session: Session, line: Str) -> Text {
+  type_line(edit session, line).trim_prefix("\n").cut_text("\n\n").0
+}
+
+// Plays a day with each plan.
+pub fn after_days(seed: u32, plans: [Str]) -> Session {
+  var session = Session.new(seed)
+  for line in plans {
+    _ = type_line(edit session, line)
+    _ = type_line(edit session, "go")
+  }
+
+  session
+}
+
+// The player makes the same round on days 3 and 4, and is robbed for it.
+pub fn on_day_5() -> Session {
+  after_days(2, ["dig a dig b", "dig e f d", "a b d f e", "a b d f e"])
 }

@@ -1,3 +1,5 @@
+import ./helpers { on_day_5, type_line }
+
 test "the help gives the hours that a circuit has to fit" {
   expect help().contains("from your nest at 06:00 and home by 18:00.")
   expect help()
@@ -7,4 +9,9 @@ test "the help gives the hours that a circuit has to fit" {
 test "the help gives the rule for healing" {
   expect help()
     .contains("\nLeft alone for more than 2 days, a hole heals over and its sap is lost.")
+}
+
+test "the help fits in 80 columns" {
+  var session = on_day_5()
+  expect type_line(edit session, "help").lines().all(line => line.size <= 80)
 }

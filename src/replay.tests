@@ -1,7 +1,7 @@
 import random
 import ./circuit { Circuit }
 import ./grove { Flow, Grove }
-import ./helpers { Wish, circuit_from, even_grove }
+import ./helpers { Wish, circuit_from, even_grove, on_day_5, type_line }
 import ./rival
 
 // What the replay says of one stop. `half_hour` is when it starts, counting from 06:00.
@@ -188,4 +188,14 @@ test "a player who leaves while ahead doesn't win" {
   duel.play_day(circuit)
   expect verdict(duel).starts_with("You drank 50 drops")
   expect verdict(duel).contains("You leave early, while you're ahead.")
+}
+
+test "the replay counts the visits that each marmoset found out" {
+  var session = on_day_5()
+  expect session.closing()
+    .contains("You found out 7 of the rival's 13 visits, and it found out 5 of your 14.")
+
+  for line in ["rest", "go", "go", "d at 14", "quit"] { _ = type_line(edit session, line) }
+  expect session.closing()
+    .contains("You found out 7 of the rival's 25 visits, and it found out 5 of your 14.")
 }

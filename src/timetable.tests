@@ -1,6 +1,7 @@
+// What a timetable expects, warns of and counts. Its marks for healing are in healing.tests.
 import ./circuit { Action, Hour }
 import ./clock { tick_at }
-import ./helpers { even_grove, eventful_notebook }
+import ./helpers { answer_to, even_grove, eventful_notebook, on_day_5, type_line }
 import ./woods { Woods }
 
 test "a timetable allows for the plan's own digs and drinks" {
@@ -83,4 +84,42 @@ test "a repeat is a drink at the tree and time of yesterday's drink, or of its d
     (Tree.balsa, Action.drink, 10, 4, false),
   )
   expect is_repeat(eventful_notebook(), day, Stop { tree, action, start }) == is_counted
+}
+
+test "a timetable warns of the rival's recent visits" {
+  var session = on_day_5()
+  expect answer_to(edit session, "plan") == """
+      07:00  Acacia  expect 24 drops
+      09:00  Balsa   expect 100 drops
+                     only 5 if the rival comes at 08:30, as on day 4
+      11:00  Dragon  expect 90 drops
+                     only 5 if the rival comes at 10:30, as on day 4
+      13:00  Fig     expect 100 drops
+                     only 5 if the rival comes at 12:30, as on day 4
+      15:00  Ebony   expect 48 drops
+                     only 22 if the rival comes at 09:30, as on day 3
+      17:00  home
+      You repeat 5 of yesterday's visits. The rival may have noticed.
+    """
+  expect answer_to(edit session, "d at 11, d at 13, b at 15") == """
+      11:00  Dragon  expect 90 drops
+                     only 5 if the rival comes at 10:30, as on day 4
+      13:00  Dragon  expect 20 drops
+                     just ahead if the rival comes at 13:30, as on day 2
+      15:00  Balsa   expect 100 drops
+                     only 65 if the rival comes at 08:30, as on day 4
+                     just ahead if the rival comes at 15:30, as on day 2
+      18:00  home
+      You repeat 1 of yesterday's visits. The rival may have noticed.
+    """
+}
+
+test "a timetable forgets the days that are no longer recent" {
+  var session = on_day_5()
+  for line in ["rest", "go", "go"] { _ = type_line(edit session, line) }
+  expect answer_to(edit session, "d at 14") == """
+      14:00  Dragon  expect 90 drops, if it hasn't healed
+                     only 35 if the rival comes at 10:30, as on day 4
+      16:00  home
+    """
 }
