@@ -1,6 +1,5 @@
-import random
 import ./grove { Tree }
-import ./helpers { Wish, circuit_from, even_grove }
+import ./helpers { Wish, circuit_from, even_grove, grown_grove }
 
 test "whoever comes just ahead takes nearly all" {
   var duel = Duel.new(even_grove(), 0)
@@ -25,8 +24,7 @@ test "a duel ends after its last day" {
 // The model keeps a level for each hole, and lets the sap drip in, half an hour at a time. It
 // also counts the half hours that each hole has been left alone.
 test "the meals match a plain model" (seed: u8, days: [(List<Wish>, List<Wish>); 8]) {
-  var rng = random.new(seed)
-  grove = Grove.grow(edit rng)
+  grove = grown_grove(seed)
   var duel = Duel.new(grove, 0), levels = Map<Tree, Int>(), meals = List<(Marmoset, Tree, Int)>()
   var idle = Map<Tree, Int>()
   for (my_wishes, their_wishes) in days {

@@ -1,11 +1,12 @@
+import ./helpers { grown_grove }
+
 expect travel_hours(Marmoset.player.nest, Tree.acacia.place) == 1
 expect travel_hours(Marmoset.player.nest, Tree.cedar.place) == 3
 expect travel_hours(Tree.guava.place, Tree.acacia.place) == 4
 expect travel_hours(Tree.fig.place, Tree.fig.place) == 0
 
 test "the grove is as good from one nest as from the other" (seed: u32) {
-  var rng = random.new(seed)
-  grove = Grove.grow(edit rng)
+  grove = grown_grove(seed)
   expect prospects(grove, :player) == prospects(grove, :rival)
 }
 

@@ -1,4 +1,5 @@
 // What the tests of several modules share.
+import random
 import ./circuit { Action, Circuit }
 import ./clock { tick_at }
 import ./grove { Flow, Grove, Marmoset, Tree }
@@ -10,6 +11,12 @@ import ./woods { Woods }
 pub fn even_grove() -> Grove {
   flow = Flow { rate: 5, capacity: 80 }
   Grove { acacia_guava: flow, ebony_cedar: flow, balsa_fig: flow, dragon: flow }
+}
+
+// Returns the grove of the game with this seed.
+pub fn grown_grove(seed: u32) -> Grove {
+  var rng = random.new(seed)
+  Grove.grow(edit rng)
 }
 
 pub type Wait = Int where 0 <= it <= 2

@@ -1,7 +1,6 @@
-import random
 import ./clock { tick_at }
 import ./grove { Flow, Marmoset, Place }
-import ./helpers { even_grove, eventful_notebook }
+import ./helpers { even_grove, eventful_notebook, grown_grove }
 import ./woods { Woods }
 
 test "the morning's heading has the drops that the player has drunk" {
@@ -47,8 +46,7 @@ test "the map draws each tree and nest where it is" {
 }
 
 test "the map's numbers are what a hole gives after an hour, and after days" (seed: u32) {
-  var rng = random.new(seed)
-  grove = Grove.grow(edit rng)
+  grove = grown_grove(seed)
   drawn = map(grove)
   for tree in Tree.all {
     var woods = Woods.new(grove)

@@ -1,7 +1,6 @@
-import random
 import ./circuit { Circuit }
 import ./grove { Flow, Grove }
-import ./helpers { Wish, circuit_from, even_grove, on_day_5, type_line }
+import ./helpers { Wish, circuit_from, even_grove, grown_grove, on_day_5, type_line }
 import ./rival
 
 // What the replay says of one stop. `half_hour` is when it starts, counting from 06:00.
@@ -107,8 +106,7 @@ fn check_replay(duel: Duel) {
 
 test "the replay shows every stop of both routes" (seed: u32, days: [List<Wish>; 8]) {
   set_time_limit(120s)
-  var rng = random.new(seed)
-  var duel = Duel.new(Grove.grow(edit rng), seed)
+  var duel = Duel.new(grown_grove(seed), seed)
   for wishes in days {
     duel.play_day(circuit_from(:player, wishes))
     check_replay(duel)

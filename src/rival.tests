@@ -1,6 +1,5 @@
 import ./duel { Duel }
-import ./grove { Grove }
-import ./helpers { Wish, circuit_from }
+import ./helpers { Wish, circuit_from, grown_grove }
 
 fn round_of(action: Action, trees: [Tree]) -> Circuit {
   circuit_from(:player, trees.map(tree => Wish { tree, action, wait: 0 }))
@@ -16,8 +15,7 @@ fn creature_of_habit(day: Day) -> Circuit {
 }
 
 fn play_duel(seed: u32, player: fn(Notebook, Day) -> Circuit) -> Duel {
-  var rng = random.new(seed)
-  var duel = Duel.new(Grove.grow(edit rng), seed)
+  var duel = Duel.new(grown_grove(seed), seed)
   while duel.today() is some(day) { duel.play_day(player(duel.notebook(:player), day)) }
   duel
 }
