@@ -1,5 +1,8 @@
 // What one marmoset knows: its own visits, and the holes that they found. What a meal gives away
 // about the other marmoset is in meals.stet.
+//
+// The code comes first, and then its promises. Their terms are in history.stet, and their helpers
+// are in lemmas.stet.
 import ./clock { Tick }
 import ./grove { Grove, Marmoset, Tree }
 import ./history { last_stop_time, nobody_came_between, other_dug, other_emptied }
