@@ -24,14 +24,12 @@ None.
 
 ## Other rules
 ### The duel
-- No sap gathers at night: 18:00 runs straight on to 06:00.
 - I have the first move. The rival's day is as long as mine, but runs from 06:30 to 18:30, so we never
   reach a hole together.
-- One seed, from 0 to 4294967295, picks both the grove and the rival's whims. It's below a million
-  unless it's given.
+- A seed is from 0 to 4294967295, and is below a million unless it's given.
 - Both marmosets know every tree's rate and capacity from the start. The grove looks the same from
   either nest.
-- A tree has at most one hole, which has no owner.
+- A tree has at most one hole.
 - A drink empties the hole at the start of its hour. Nobody can leave some sap behind.
 - A circuit can't change during the day. A drink at a tree with no hole still takes its hour. A dig
   at a tree that has a hole still takes four, and ends with a drink.
@@ -47,24 +45,16 @@ None.
 ### Reports and notes
 - A marmoset knows of a hole if its last stop at that tree found or made one, however long ago.
 - The evening report says "No hole. It has healed over." when I come to drink and find none where I
-  knew of one. A full hole that I didn't know of gets "The rival has dug here!"
+  knew of one.
 - A clue doesn't tell a drink from the end of a dig, and only dates the latest visit. If that was
   more than two days after I last emptied the hole, the report says that the rival "was here", and
   not that it "drank", since it may have dug a new one.
-- The notes keep the rival's three latest known visits to each tree, oldest first.
+- The notes have the rival's three latest known visits to each tree in order, oldest first.
 
 ### Charts and the replay
 Here a visit is a drink from a hole, or the end of a dig, so a look that finds no hole isn't one.
-Recent days are the last three played, or all if there are fewer.
 - Before any day is played there are no tracks.
-- In a tree's chart, the first mark that applies wins, and nothing further is deduced:
-  - `X` if one of my meals dates a rival's visit there and then.
-  - `.` while the sap of one of my meals there was gathering. A full hole counts for just the time
-    that it takes to fill.
-  - `.` if I found no hole there, or finished digging a new one, at most two days later. A hole from
-    before that may have healed.
-  - `.` if the rival couldn't be there by then from its nest, or get home from there by 18:30.
-  - `?` otherwise.
+- A chart deduces nothing beyond the `X` and the three kinds of `.` that README.md gives.
 - The replay's count of what was found out is of the visits that one of the other's meals dates, and
   it says "visits" even of one. A dig and a drink that starts as it ends are two visits, and one meal
   dates both.
@@ -73,8 +63,8 @@ Recent days are the last three played, or all if there are fewer.
 - In judging whether a hole may have healed by a stop, the plan's earlier digs and unmarked drinks
   keep it open, and its marked drinks don't. A marked drink's number and warnings are those of a hole
   that's still open.
-- A tree's recent `X`s are taken as times of today. Under an "expect" line, a timetable warns of the
-  latest time before my stop if a visit then would shrink my meal, and then of one half an hour after
-  my stop. Where several days share a time, it names the latest.
+- A tree's `X`s of the last three days are taken as times of today. Under an "expect" line, a
+  timetable warns of the latest time before my stop if a visit then would shrink my meal, and then of
+  one half an hour after my stop. Where several days share a time, it names the latest.
 - A repeat is a planned drink that has the tree and time of one of my visits yesterday. A planned dig
   never counts, even at a tree that has a hole. With no repeats, the count is left out.
