@@ -166,8 +166,6 @@ pub proof fn sightings_are_final(
   claim if shows_visit(Notebook.of(woods, who), tree, then) {
     shows_visit(Notebook.of(later, who), tree, then)
   }
-
-  notebook_only_grows(woods, later, who)
 }
 
 // A full hole's report never lies about what the rival did after the player's last stop there.
